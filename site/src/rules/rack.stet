@@ -1,0 +1,82 @@
+// The rack holds a sample of the rod as it was after each move. The last is the rod in hand, and
+// the earlier ones can be the heart of a bundle.
+import ./glass { Color }
+import ./rod { Count, Rod }
+
+// After this many steps, the first layers are far too fine to see.
+pub const most_steps = 14
+
+// A bundle's heart is a place on the rack, where 0 is the plain rod.
+pub type Move = dip(color: Color) | pinch(points: Count) | bundle(petals: Count, heart: Size)
+
+pub type Rack {
+  pub readonly core: Color,
+  pub readonly moves: List<Move>,
+  pub readonly rods: List<Rod>,
+}
+  claim @moves.size <= most_steps and @rods.size == @moves.size + 1
+  claim @rods[0] == :plain(@core)
+  claim every step in 0..@moves.size { follows(@rods, step, @moves[step]) }
+
+// What each move has to do to the rod at `step`. The whole of that rod goes into the next, no layer
+// lies on another of its own color, and a bundle's heart is an earlier rod.
+pub spec fn follows(rods: [Rod], step: Int, move: Move) -> Bool {
+  0 <= step < rods.size - 1 and match (move, rods[step + 1]) {
+    (:dip(color), :coated(inner, coat)) =>
+      inner == rods[step] and coat == color and not inner.is_wrapped_in(color)
+    (:pinch(points), :pinched(inner, made)) => inner == rods[step] and made == points
+    (:bundle(petals, place), :bundled(petal, made, heart)) =>
+      petal == rods[step] and made == petals and place < step and heart == rods[place]
+    else => false
+  }
+}
+
+pub fn Rack.new(core: Color) -> Rack { Rack { core, moves: [], rods: [:plain(core)] } }
+
+// Returns none if one of the moves can't be made.
+pub fn Rack.replay(core: Color, moves: [Move]) -> Rack? {
+  var rack = Rack(core)
+  for move in moves {
+    if not rack.allows(move) { return none }
+    rack.make(move)
+  }
+
+  rack
+}
+
+pub fn Rack.steps(self) -> Size { @moves.size }
+
+pub fn Rack.in_hand(self) -> read Rod { @rods[@steps()] }
+
+pub fn Rack.allows(self, move: Move) -> Bool {
+  if move is :bundle(_, heart) and heart >= @steps() { return false }
+  @steps() < most_steps
+}
+
+// A dip in the color that's already outside melts into that layer, and adds nothing to the rack.
+pub fn Rack.make(edit self, move: Move) {
+  require @allows(move)
+  spec melts = move is :dip(color) and (old self).in_hand().is_wrapped_in(color)
+  claim if melts { self == old self } else { @moves == old @moves + [move] }
+  claim @core == old @core
+
+  rod: Rod = match move {
+    :dip(color) => @in_hand().dipped(color)
+    :pinch(points) => :pinched(@in_hand(), points)
+    :bundle(petals, heart) => :bundled(@in_hand(), petals, @rods[heart])
+  }
+
+  if rod == @in_hand() { return }
+  @rods.push(rod)
+  @moves.push(move)
+}
+
+// Goes back to the rod before the one in hand.
+pub fn Rack.step_back(edit self) {
+  require @steps() > 0
+  claim @core == old @core and @moves == (old @moves)[..old @steps() - 1]
+  claim @rods == (old @rods)[..old @steps()]
+
+  _ = @rods.pop()
+  _ = @moves.pop()
+}

@@ -1,0 +1,44 @@
+// A rod is a nested record of colors and shapes. The record has no angle and no size in it, so
+// neither can matter: two rods match when their records are equal.
+import ./glass { Color }
+
+// How many points a star has, or how many petals a bundle has.
+pub type Count = Int where 4 <= it <= 12
+
+pub type Rod =
+  | plain(color: Color)
+  | coated(inner: Rod, color: Color)
+  | pinched(inner: Rod, points: Count)
+  | bundled(petal: Rod, petals: Count, heart: Rod)
+
+// Whether the outside of the rod is a round layer of this color.
+pub fn Rod.is_wrapped_in(self, color: Color) -> Bool {
+  match self {
+    :plain(outside) | :coated(_, outside) => outside == color
+    :pinched(_, _) | :bundled(_, _, _) => false
+  }
+}
+
+// A coat melts into a layer of its own color, and so leaves the record as it was.
+pub fn Rod.dipped(self, color: Color) -> Rod {
+  claim result.is_wrapped_in(color)
+  claim result == self or result == :coated(self, color)
+
+  if @is_wrapped_in(color) { self } else { :coated(self, color) }
+}
+
+// Two successive coats of one color count as one layer, and coats of two colors count as two.
+pub proof fn coats_of_one_color_are_one_layer(rod: Rod, first: Color, second: Color) {
+  claim (rod.dipped(first).dipped(second) == rod.dipped(first)) == (first == second)
+}
+
+// Reads the record from the inside out, for someone who can't see the slice.
+pub fn Rod.description(self) -> Text {
+  match self {
+    :plain(color) => "{color.name} rod"
+    :coated(inner, color) => "{inner.description()}, coated {color.name}"
+    :pinched(inner, points) => "{inner.description()}, pinched to {points} points"
+    :bundled(petal, petals, heart) =>
+      "{petal.description()}, {petals} of these around ({heart.description()})"
+  }
+}
