@@ -80,3 +80,19 @@ pub fn Rack.step_back(edit self) {
   _ = @rods.pop()
   _ = @moves.pop()
 }
+
+// Equal rods took the same number of steps, and went through the same rods on the way.
+pub proof fn a_rod_has_one_history(one: Rack, step: Int, other: Rack, other_step: Int) {
+  require 0 <= step <= one.steps() and 0 <= other_step <= other.steps()
+  require one.rods[step] == other.rods[other_step]
+  claim step == other_step
+  claim every earlier in 0..=step { one.rods[earlier] == other.rods[earlier] }
+  decreases step
+
+  if step > 0 { prove follows(one.rods, step - 1, one.moves[step - 1]) }
+  if other_step > 0 {
+    prove follows(other.rods, other_step - 1, other.moves[other_step - 1])
+  }
+
+  if step > 0 and other_step > 0 { a_rod_has_one_history(one, step - 1, other, other_step - 1) }
+}

@@ -1,0 +1,77 @@
+// One attempt at a level, or free work with every tool.
+import ./glass { Color }
+import ./level { Grade, Level, Tools, all_tools }
+import ./rack { Move, Rack }
+
+// `spent` counts every move, including those that were undone or that changed nothing.
+pub type Bench { pub readonly level: Level?, pub readonly rack: Rack, pub readonly spent: Int }
+  claim @spent >= @rack.steps()
+  claim every move in @rack.moves { tools_of(@level).offer(move) }
+  claim if @level is some(level) { @rack.core == level.solution.core }
+
+fn tools_of(level: Level?) -> Tools { level?.tools else all_tools }
+
+pub fn Bench.for_level(level: Level) -> Bench {
+  Bench { level, rack: Rack(level.solution.core), spent: 0 }
+}
+
+pub fn Bench.free(core: Color) -> Bench { Bench { level: none, rack: Rack(core), spent: 0 } }
+
+pub fn Bench.tools(self) -> Tools { tools_of(@level) }
+
+pub fn Bench.is_matched(self) -> Bool {
+  @level is some(level) and @rack.in_hand() == level.target()
+}
+
+pub fn Bench.grade(self) -> Grade? {
+  level = try @level
+  if @is_matched() { level.grade(@spent) } else { none }
+}
+
+// A matched rod is finished, so that a stray press can't spoil it or its count.
+pub fn Bench.allows(self, move: Move) -> Bool {
+  not @is_matched() and @tools().offer(move) and @rack.allows(move)
+}
+
+// Returns false, and changes nothing, if the move isn't allowed.
+pub fn Bench.make(edit self, move: Move) -> Bool {
+  claim result == (old self).allows(move)
+  claim if result { @spent == old @spent + 1 } else { self == old self }
+  claim @level == old @level
+
+  if not @allows(move) { return false }
+  @rack.make(move)
+  @spent += 1
+  true
+}
+
+pub fn Bench.can_undo(self) -> Bool { @rack.steps() > 0 and not @is_matched() }
+
+// This brings back the earlier rod, but not the move that was spent.
+pub fn Bench.undo(edit self) {
+  claim @spent == old @spent and @level == old @level
+  claim if (old self).can_undo() {
+    @rack.rods == (old @rack.rods)[..old @rack.steps()]
+  } else {
+    self == old self
+  }
+
+  if @can_undo() { @rack.step_back() }
+}
+
+pub fn Bench.start_over(edit self) {
+  claim @spent == 0 and @rack.steps() == 0
+  claim @rack.core == old @rack.core and @level == old @level
+
+  @rack = Rack(@rack.core)
+  @spent = 0
+}
+
+// Nobody can match a target in fewer moves than the page calls the fewest.
+pub proof fn no_match_takes_fewer_moves(bench: Bench) {
+  claim if bench.level is some(level) and bench.is_matched() { bench.spent >= level.fewest_moves() }
+
+  if bench.level is some(level) and bench.is_matched() {
+    rack.a_rod_has_one_history(bench.rack, bench.rack.steps(), level.solution, level.fewest_moves())
+  }
+}

@@ -1,0 +1,62 @@
+// A level is a target, and the tools to make it with.
+import ./glass { Color }
+import ./rack { Move, Rack }
+import ./rod { Count, Rod }
+
+// The pots to dip in, the star molds to pinch with, and the sizes of bundle.
+pub data Tools { pots: List<Color>, molds: List<Count> = [], bundles: List<Count> = [] }
+
+pub const all_tools = Tools { pots: Color.all, molds: [4, 5, 6, 8, 12], bundles: [4, 5, 6, 8, 12] }
+
+pub fn Tools.offer(self, move: Move) -> Bool {
+  match move {
+    :dip(color) => @pots.has(color)
+    :pinch(points) => @molds.has(points)
+    :bundle(petals, _) => @bundles.has(petals)
+  }
+}
+
+// A target is never written down by itself. It's whatever the solution makes.
+pub type Level {
+  pub readonly name: Text,
+  pub readonly note: Text,
+  pub readonly tools: Tools,
+  pub readonly solution: Rack,
+}
+  // Every target is made using only the tools offered in its level.
+  claim every move in @solution.moves { @tools.offer(move) }
+  claim @solution.steps() > 0
+
+// Returns none if the solution needs a tool that isn't offered, or has nothing to do.
+pub fn Level.of(name: Str, note: Str, tools: Tools, solution: Rack) -> Level? {
+  claim (result is not none)
+    == (solution.steps() > 0 and solution.moves.all(move => tools.offer(move)))
+
+  if solution.steps() == 0 or not solution.moves.all(move => tools.offer(move)) { return none }
+  Level { name, note, tools, solution }
+}
+
+pub fn Level.target(self) -> read Rod { @solution.in_hand() }
+
+pub fn Level.fewest_moves(self) -> Size { @solution.steps() }
+
+// Someone who makes one slip can still beat this, and so can someone who makes two in a long level.
+pub fn Level.count_to_beat(self) -> Int {
+  claim result > @fewest_moves()
+
+  @fewest_moves() + (if @fewest_moves() < 7 { 2 } else { 3 })
+}
+
+pub table Grade | stars: Int | praise: Str {
+  matched       | 1          | "Matched"
+  beaten        | 2          | "You beat the count"
+  flawless      | 3          | "Flawless"
+}
+
+pub fn Level.grade(self, moves: Int) -> Grade {
+  claim (result == :matched) == (moves >= @count_to_beat())
+  claim (result == :flawless) == (moves <= @fewest_moves())
+
+  if moves <= @fewest_moves() { return :flawless }
+  if moves < @count_to_beat() { :beaten } else { :matched }
+}

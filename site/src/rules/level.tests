@@ -1,0 +1,19 @@
+fn level_of(tools: Tools, moves: [Move]) -> Level? {
+  Level.of("Test", "", tools, try Rack.replay(:yellow, moves))
+}
+
+test "a level is refused unless it offers every tool that its target needs" {
+  moves: List<Move> = [:dip(:red), :pinch(5), :bundle(6, 0)]
+  expect level_of(Tools { pots: [:red], molds: [5], bundles: [6] }, moves) is not none
+  expect level_of(Tools { pots: [:blue], molds: [5], bundles: [6] }, moves) is none
+  expect level_of(Tools { pots: [:red], molds: [6], bundles: [6] }, moves) is none
+  expect level_of(Tools { pots: [:red], molds: [5], bundles: [5] }, moves) is none
+}
+
+test "a target can't be the plain rod" { expect level_of(all_tools, [:dip(:yellow)]) is none }
+
+test "equaling the count isn't beating it" {
+  level = level_of(all_tools, [:dip(:red), :dip(:red), :pinch(5)]) else panic("it's a level")
+  expect level.fewest_moves() == 2 and level.count_to_beat() == 4
+  expect [2, 3, 4, 5].map(moves => level.grade(moves).stars) == [3, 2, 1, 1]
+}
