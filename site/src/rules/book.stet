@@ -70,36 +70,36 @@ pub const levels: List<Level> = [
   page(
     "Sunflower",
     "The heart and the petals began alike. Where did they part?",
-    Tools { pots: [:white, :yellow, :red, :blue, :green], molds: [6, 8], bundles: [6, 8, 12] },
+    Tools { pots: [:white, :yellow, :red, :blue, :green], molds: [6, 8, 12], bundles: [6, 8, 12] },
     :yellow,
-    [:dip(:red), :bundle(6, 0), :dip(:red), :dip(:yellow), :bundle(12, 3), :dip(:blue)],
+    [:dip(:red), :dip(:yellow), :bundle(12, 1), :dip(:green), :pinch(12), :dip(:blue)],
   ),
   page(
     "Hydrangea",
     "Each petal is a flower of its own. Zoom in on the target to count.",
     Tools { pots: [:white, :pink, :violet, :blue, :aqua], bundles: [4, 5, 6, 8] },
     :white,
-    [:dip(:pink), :bundle(4, 0), :dip(:violet), :bundle(6, 2), :dip(:aqua), :dip(:blue)],
+    [:dip(:pink), :bundle(4, 0), :dip(:violet), :bundle(6, 2), :dip(:aqua), :dip(:white)],
   ),
   page(
     "Star jasmine",
     "Petals needn't be round. The next coat fills whatever gaps they leave.",
     Tools { pots: [:white, :pink, :blue, :aqua, :green], molds: [4, 5, 6], bundles: [5, 6, 8] },
     :yellow,
-    [:dip(:pink), :dip(:white), :pinch(5), :bundle(6, 2), :dip(:green), :dip(:white), :pinch(6)],
+    [:dip(:pink), :dip(:white), :pinch(5), :bundle(6, 1), :dip(:green), :dip(:white), :dip(:pink)],
   ),
   page(
     "Passionflower",
     "The target may be turned any way round. Only its layers and its counts matter.",
     Tools {
-      pots: [:white, :yellow, :violet, :blue, :green],
-      molds: [5, 8, 12],
+      pots: [:white, :yellow, :violet, :blue, :aqua],
+      molds: [5, 6, 12],
       bundles: [5, 8, 12],
     },
     :green,
     [
-      :dip(:yellow), :pinch(5), :dip(:violet), :dip(:white), :bundle(12, 3), :dip(:violet),
-      :pinch(12), :dip(:green),
+      :dip(:yellow), :pinch(6), :dip(:violet), :dip(:white), :bundle(12, 3), :dip(:blue),
+      :pinch(12), :dip(:aqua),
     ],
   ),
   page(
@@ -108,7 +108,7 @@ pub const levels: List<Level> = [
     Tools { pots: Color.all, molds: [4, 6, 8], bundles: [4, 6, 8] },
     :yellow,
     [
-      :dip(:red), :pinch(8), :dip(:white), :dip(:pink), :bundle(8, 2), :dip(:red), :pinch(8),
+      :dip(:red), :pinch(8), :dip(:white), :dip(:pink), :bundle(8, 3), :dip(:violet), :pinch(8),
       :dip(:aqua),
     ],
   ),
@@ -118,7 +118,7 @@ pub const levels: List<Level> = [
   ]),
   page("Queen Anne's lace", "A flower of flowers of flowers.", all_tools, :violet, [
     :dip(:white), :bundle(5, 0), :dip(:green), :bundle(6, 1), :dip(:yellow), :dip(:blue),
-    :bundle(6, 4), :dip(:white), :pinch(12),
+    :bundle(6, 3), :dip(:white), :pinch(6),
   ]),
   page(
     "Millefiori",
@@ -126,7 +126,7 @@ pub const levels: List<Level> = [
     all_tools,
     :yellow,
     [
-      :dip(:red), :pinch(5), :dip(:white), :bundle(6, 1), :dip(:blue), :pinch(6), :dip(:aqua),
+      :dip(:red), :pinch(4), :dip(:white), :bundle(8, 1), :dip(:blue), :pinch(8), :dip(:aqua),
       :bundle(8, 6), :dip(:pink), :pinch(8), :dip(:violet),
     ],
   ),

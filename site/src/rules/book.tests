@@ -12,3 +12,10 @@ test "no two levels share a name or a target" {
   expect Set.of(levels.map(level => level.name)).size == 16
   expect Set.of(levels.map(level => level.target().description())).size == 16
 }
+
+test "no target has a coat that only a seam tells from the glass under it" {
+  solution = levels[each(0..levels.size)].solution
+  for step, move in solution.moves {
+    if move is :dip(color) { expect not solution.rods[step].shows_outside(color) }
+  }
+}

@@ -19,6 +19,15 @@ pub fn Rod.is_wrapped_in(self, color: Color) -> Bool {
   }
 }
 
+// Whether a coat of this color would touch glass of the same color anywhere.
+pub fn Rod.shows_outside(self, color: Color) -> Bool {
+  match self {
+    :plain(outside) | :coated(_, outside) => outside == color
+    :pinched(inner, _) => inner.shows_outside(color)
+    :bundled(petal, _, heart) => petal.shows_outside(color) or heart.shows_outside(color)
+  }
+}
+
 // A coat melts into a layer of its own color, and so leaves the record as it was.
 pub fn Rod.dipped(self, color: Color) -> Rod {
   claim result.is_wrapped_in(color)

@@ -17,3 +17,8 @@ test "a description reads from the inside out" {
   expect flower.description()
     == "yellow rod, coated red, pinched to 5 points, 6 of these around (yellow rod)"
 }
+
+test "a bundle shows the outside of both its petals and its heart" {
+  flower = Rod.bundled(:pinched(yellow.dipped(:blue).dipped(:red), 5), 6, yellow)
+  expect Color.all.filter(color => flower.shows_outside(color)) == [:yellow, :red]
+}
