@@ -1,17 +1,26 @@
-import ./rules/book
-import ./views/pictures { Slice }
+import widgets/shortcuts
+import ./views/workbench { Workbench }
+import ./workshop
+
+type Shortcut = undo | cancel
+
+const commands = [
+  shortcuts.Command { id: Shortcut.undo, label: "Undo", keys: "mod+z" },
+  shortcuts.Command { id: Shortcut.cancel, label: "Cancel the bundle", keys: "escape" },
+]
 
 view Page() {
-  <main class="dark">
-    <h1>"Flowers in the Rod"</h1>
-    for level in book.levels key level.name {
-      <Slice
-        rod={level.target()}
-        pixels={600}
-        style.width="300px"
-        role="img"
-        aria-label={level.name}
-      />
+  var listener = shortcuts.Listener()
+
+  fn hear(key: KeyEvent) {
+    match @listener.press(key, commands) else return {
+      :undo => workshop.undo()
+      :cancel => workshop.cancel_cut()
     }
-  </main>
+  }
+
+  <div class="page dark" on.keydown={hear(event)}>
+    <header><h1>"Flowers in the Rod"</h1></header>
+    <main><Workbench/></main>
+  </div>
 }

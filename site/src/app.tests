@@ -1,3 +1,85 @@
-import test_tabs { css, open_tab }
+import test_tabs { css, open_tab, role }
+import ./helpers { counts, in_hand, open_daisy, play, status }
 
-test "every target is shown" with test_tabs { expect open_tab("/").count(css("canvas")) == 16 }
+with test_tabs
+
+test "the first flower offers only its own tools, and can be made flawlessly" {
+  tab = open_tab("/")
+  expect tab.texts(css(".tool")) == ["White", "Red", "Blue"]
+  expect counts(tab) == ["0", "4"] and status(tab) == "You have a plain red rod."
+  play(tab, ["Dip in white", "Dip in blue"])
+  expect tab.is_visible("Flawless") and tab.is_visible(role(:img, "3 of 3 stars"))
+  expect tab.is_visible("You made it in 2 moves. It can't be done in fewer.")
+  tab.click("Next flower")
+  expect tab.texts(css("h2")) == ["Periwinkle"] and counts(tab) == ["0", "5"]
+}
+
+test "a color that's dipped twice is one layer, and two moves" {
+  tab = open_tab("/")
+  play(tab, ["Dip in white", "Dip in white"])
+  expect status(tab) == "More white on white is still one layer."
+  expect tab.texts(css("#rack li")) == ["1", "2"]
+  play(tab, ["Dip in blue"])
+  expect tab.is_visible("You beat the count") and tab.is_visible(role(:img, "2 of 3 stars"))
+  expect tab.is_visible("You made it in 3 moves. It can be done in 2.")
+}
+
+test "Undo brings back the rod but not the move" {
+  tab = open_tab("/")
+  expect tab.is_disabled("Undo")
+  play(tab, ["Dip in blue", "Dip in white", "Undo"])
+  expect in_hand(tab) == "Your rod: red rod, coated blue" and counts(tab) == ["2", "4"]
+  tab.press("ctrl+z")
+  expect status(tab) == "Back to rod 1. The move still counts."
+  play(tab, ["Dip in white", "Dip in blue"])
+  expect tab.is_visible("You made it in 4 moves. To beat the count, take fewer than 4.")
+  tab.press("ctrl+z")
+  expect tab.is_visible("Matched")
+}
+
+test "Start over clears the count" {
+  tab = open_tab("/")
+  play(tab, ["Dip in blue", "Start over"])
+  expect in_hand(tab) == "Your rod: red rod" and counts(tab) == ["0", "4"]
+}
+
+test "a bundle waits for one of the earlier rods, and is one move" {
+  tab = open_tab("/")
+  open_daisy(tab)
+  expect tab.is_disabled("Bundle 8 copies")
+  play(tab, ["Dip in white", "Dip in pink", "Bundle 6 copies", "Bundle 8 copies"])
+  expect status(tab) == "Pick an earlier rod for the 8 copies to go around."
+  expect tab.texts(css("#rack button")) == ["1", "2"]
+  tab.click("Around rod 2")
+  expect in_hand(tab)
+    == "Your rod: yellow rod, coated white, coated pink, 8 of these around (yellow rod, coated white)"
+  expect counts(tab) == ["3", "5"]
+}
+
+test "a bundle that's given up costs nothing" {
+  tab = open_tab("/")
+  open_daisy(tab)
+  play(tab, ["Dip in white", "Bundle 8 copies"])
+  match each("escape", "Cancel", "Bundle 8 copies") {
+    "escape" => tab.press("escape")
+    button => tab.click(button)
+  }
+
+  expect tab.count(css("#rack button")) == 0 and counts(tab) == ["1", "5"]
+  expect in_hand(tab) == "Your rod: yellow rod, coated white"
+}
+
+test "another move ends the wait for a heart" {
+  tab = open_tab("/")
+  open_daisy(tab)
+  play(tab, ["Dip in white", "Bundle 8 copies", "Dip in green"])
+  expect tab.count(css("#rack button")) == 0 and status(tab) == "Dipped in green."
+}
+
+test "the tools stop at the fourteenth step, and Undo frees them" {
+  tab = open_tab("/")
+  for _ in 0..7 { play(tab, ["Dip in blue", "Dip in white"]) }
+  expect status(tab) == "The rod is drawn as fine as it will go." and tab.is_disabled("Dip in red")
+  tab.click("Undo")
+  expect tab.is_enabled("Dip in red")
+}

@@ -1,0 +1,105 @@
+// The screen where the game is played: the target and the rod in hand, over the rack.
+import icons { Icon }
+import extra/zoomable { Zoomable }
+import ../rules/book
+import ../rules/level { Level }
+import ../rules/rack { most_steps }
+import ../workshop
+import ./outcome { Outcome }
+import ./pictures { Slice }
+import ./samples { Samples }
+import ./tools { Tools }
+
+pub view Workbench() {
+  <div class="workbench">
+    if workshop.bench.level is some(level) {
+      <Heading level={level}/>
+      <Target key={level.name} level={level}/>
+    }
+    <figure class="in-hand">
+      rod = workshop.bench.rack.in_hand()
+      <Slice
+        id="in-hand"
+        rod={rod}
+        pixels={880}
+        role="img"
+        aria-label="Your rod: {rod.description()}"
+      />
+      <figcaption>"Your rod"</figcaption>
+    </figure>
+    <div class="rack">
+      <p role="status">{status()}</p>
+      <Samples/>
+    </div>
+    <aside>
+      if workshop.bench.grade() is some(grade) {
+        <Outcome grade={grade}/>
+      } else {
+        <Tools/>
+        <Corrections/>
+      }
+    </aside>
+  </div>
+}
+
+fn status() -> Text {
+  bench = workshop.bench
+  if workshop.cut is some(petals) {
+    return "Pick an earlier rod for the {petals} copies to go around."
+  }
+
+  if bench.is_matched() { return "It's a match!" }
+  if bench.rack.steps() == most_steps { return "The rod is drawn as fine as it will go." }
+  if workshop.remark.is_empty() { return "You have a plain {bench.rack.core.name} rod." }
+  workshop.remark
+}
+
+view Heading(level: Level) {
+  <header>
+    <hgroup>
+      <p class="eyebrow">"Flower {workshop.level_number + 1} of {book.levels.size}"</p>
+      <h2>{level.name}</h2>
+      <p>{level.note}</p>
+    </hgroup>
+  </header>
+  <dl class="counts">
+    <div class.over={workshop.bench.spent >= level.count_to_beat()}>
+      <dt>"Your moves"</dt>
+      <dd>"{workshop.bench.spent}"</dd>
+    </div>
+    <div><dt>"Count to beat"</dt><dd>"{level.count_to_beat()}"</dd></div>
+  </dl>
+}
+
+view Target(level: Level) {
+  var zoom = zoomable.Zoom.new()
+
+  // The slice is painted again as it's enlarged, so that its finest layers stay sharp.
+  live pixels = if @zoom.scale > 2.5 { 2640 } else if @zoom.scale > 1.2 { 1760 } else { 880 }
+
+  <figure class="target">
+    <Zoomable label="The target" zoom={edit @zoom} most={8.0}>
+      <Slice
+        id="target"
+        rod={level.target()}
+        pixels={@pixels}
+        role="img"
+        aria-label="Target: {level.target().description()}"
+      />
+    </Zoomable>
+    <figcaption>"Target"</figcaption>
+  </figure>
+}
+
+view Corrections() {
+  <div class="corrections">
+    <button disabled={not workshop.bench.can_undo()} on.click={workshop.undo()}>
+      <Icon name={icons.undo_2}/>
+      if workshop.cut is none { "Undo" } else { "Cancel" }
+    </button>
+    <button disabled={workshop.bench.spent == 0} on.click={workshop.start_over()}>
+      <Icon name={icons.rotate_ccw}/>
+      "Start over"
+    </button>
+  </div>
+}

@@ -1,0 +1,64 @@
+// What's on the bench, and what the player is in the middle of.
+import ./rules/bench { Bench }
+import ./rules/book
+import ./rules/rack { Move }
+import ./rules/rod { Count }
+
+pub var level_number: Size = 0
+pub var bench = Bench.for_level(book.levels[0])
+
+// A bundle takes two presses. This is its number of petals while it waits for a heart.
+pub var cut: Count? = none
+
+// A sentence about the last thing that the player did.
+pub var remark = ""
+
+pub fn open(number: Size) {
+  @level_number = number
+  @bench = Bench.for_level(book.levels[number])
+  tidy_up()
+}
+
+pub fn make(move: Move) {
+  steps_before = @bench.rack.steps()
+  if not @bench.make(move) { return }
+  tidy_up()
+  @remark = remark_on(move, has_melted: @bench.rack.steps() == steps_before)
+}
+
+fn remark_on(move: Move, has_melted: Bool = false) -> Text {
+  match move {
+    :dip(color) if has_melted => "More {color.name} on {color.name} is still one layer."
+    :dip(color) => "Dipped in {color.name}."
+    :pinch(points) => "Pinched to {points} points."
+    :bundle(petals, heart) => "Bundled {petals} copies around rod {heart + 1}."
+  }
+}
+
+// Choosing the same size again puts the pieces back.
+pub fn toggle_cut(petals: Count) {
+  @cut = if @cut == some(petals) { none } else { petals }
+}
+
+pub fn cancel_cut() { @cut = none }
+
+pub fn bundle_around(heart: Size) {
+  if @cut is some(petals) { make(:bundle(petals, heart)) }
+}
+
+pub fn undo() {
+  if @cut is not none { return cancel_cut() }
+  if not @bench.can_undo() { return }
+  @bench.undo()
+  @remark = "Back to rod {@bench.rack.steps() + 1}. The move still counts."
+}
+
+pub fn start_over() {
+  @bench.start_over()
+  tidy_up()
+}
+
+fn tidy_up() {
+  @cut = none
+  @remark = ""
+}
