@@ -17,3 +17,32 @@ pub fn open_daisy(tab: BrowserTab) {
   play(tab, ["Dip in white", "Dip in violet", "Pinch to 5 points"])
   tab.click("Next flower")
 }
+
+const swatches = [
+  ("white", 251, 247, 238), ("yellow", 255, 201, 46), ("red", 221, 39, 48), ("pink", 255, 157, 189),
+  ("violet", 138, 69, 201), ("blue", 31, 71, 194), ("aqua", 95, 208, 230), ("green", 31, 154, 91),
+]
+
+// The glass that a canvas shows at some degrees clockwise from the top, and at a distance from the
+// middle that's a share of the slice's radius.
+pub fn glass_at(tab: BrowserTab, canvas: Str, degrees: F64, distance: F64) -> Text {
+  middle = tab.bounding_box(css(canvas)).width / 2.0
+  (angle, pixels) = (degrees.to_radians(), distance * 0.9 * middle)
+  seen = tab.color_at(css(canvas), middle + pixels * angle.sin(), middle - pixels * angle.cos())
+  if seen.a < 128 { return "air" }
+  nearest = swatches.min_by(
+    ((_, r, g, b)) => (seen.r - r).pow(2) + (seen.g - g).pow(2) + (seen.b - b).pow(2)
+  )
+  (nearest else panic("there are swatches")).0
+}
+
+// How many separate times a circle of this radius passes through a color.
+pub fn crossings(tab: BrowserTab, canvas: Str, distance: F64, color: Str) -> Int {
+  is_inside = List.filled_by(48, at => glass_at(tab, canvas, F64(at) * 7.5, distance) == color)
+  var count = 0
+  for at in 0..48 {
+    if is_inside[at] and not is_inside[(at + 1) % 48] { count += 1 }
+  }
+
+  count
+}

@@ -56,10 +56,10 @@ fn paint_layer(pen: Pen, color: Color, radius: F64) {
   fill_circle(pen, 1.0)
   seam = min(0.04, 2.5 / radius)
   shade = pen.create_radial_gradient(0, 0, 0, 0, 0, 1)
-  shade.add_color_stop(0.0, "rgb(40 10 50 / 0)")
-  shade.add_color_stop(0.75, "rgb(40 10 50 / 0)")
-  shade.add_color_stop(1.0 - 1.5 * seam, "rgb(40 10 50 / 0.14)")
-  shade.add_color_stop(1.0, "rgb(40 10 50 / 0.55)")
+  shade.add_color_stop(0.5, "{color.deep}00")
+  shade.add_color_stop(0.8, "{color.deep}18")
+  shade.add_color_stop(1.0 - 1.5 * seam, "{color.deep}55")
+  shade.add_color_stop(1.0, color.deep)
   pen.fill_style = shade
   fill_circle(pen, 1.0)
 }

@@ -1,7 +1,7 @@
 // Makes a flat cross section look like a polished slice of glass.
 import browser
 import ./point { Point }
-import ./sprite { Pen, Sprite }
+import ./sprite { Pen, Sprite, tint }
 
 // The slice's radius, as a share of its canvas's. The rest is for its thickness and its shadow.
 pub const size = 0.9
@@ -9,11 +9,11 @@ pub const size = 0.9
 const thickness = Point { x: 0.012, y: 0.05 }
 
 pub fn paint(pen: Pen, face: Sprite, turn: F64) {
-  side = face.tinted("rgb(15 5 25 / 0.55)")
   for layer in reverse 1..=6 {
-    stamp_turned(pen, side, turn, thickness * (F64(layer) / 6.0))
+    stamp_turned(pen, face, turn, thickness * (F64(layer) / 6.0))
   }
 
+  tint(pen, "rgb(15 5 25 / 0.5)")
   stamp_turned(pen, face, turn, Point {})
   polish(pen)
 }

@@ -4,19 +4,29 @@ import math { tau }
 import ./point { Point }
 import ./shapes { Outline }
 
-pub type Pen = OffscreenCanvasRenderingContext2D
+pub type Pen = CanvasRenderingContext2D
 
 // A picture of whatever lies within 1 of the origin, at `radius` pixels to the unit.
-pub data Sprite { canvas: OffscreenCanvas, radius: F64 }
+pub data Sprite { canvas: HTMLCanvasElement, radius: F64 }
+
+pub fn Sprite.painted(radius: F64, paint: fn(Pen)) -> Sprite {
+  canvas = document.create_element("canvas")
+  canvas.width = 2.0 * (radius.ceil() + 2.0)
+  canvas.height = canvas.width
+  sprite = Sprite { canvas, radius }
+  sprite.repaint(paint)
+  sprite
+}
 
 // The pen that `paint` gets has its origin in the middle, and is scaled to the unit.
-pub fn Sprite.painted(radius: F64, paint: fn(Pen)) -> Sprite {
-  middle = radius.ceil() + 2.0
-  canvas = OffscreenCanvas(2.0 * middle, 2.0 * middle)
-  pen = canvas.get_context("2d") else panic("a new canvas has a 2D context")
-  pen.set_transform(radius, 0, 0, radius, middle, middle)
+pub fn Sprite.repaint(self, paint: fn(Pen)) {
+  pen = @canvas.get_context("2d") else return
+  middle = F64(@canvas.width) / 2.0
+  pen.save()
+  pen.clear_rect(0, 0, 2.0 * middle, 2.0 * middle)
+  pen.transform(@radius, 0, 0, @radius, middle, middle)
   paint(pen)
-  Sprite { canvas, radius }
+  pen.restore()
 }
 
 // Half the canvas's width, in units. It's a little over 1, to leave room for a soft edge.
@@ -25,16 +35,6 @@ fn Sprite.extent(self) -> F64 { (@radius.ceil() + 2.0) / @radius }
 pub fn Sprite.stamp(self, pen: Pen, size: F64 = 1.0, at: Point = Point {}) {
   half = @extent() * size
   pen.draw_image(@canvas, at.x - half, at.y - half, 2.0 * half, 2.0 * half)
-}
-
-// A copy with a color laid over whatever has been painted.
-pub fn Sprite.tinted(self, color: Str) -> Sprite {
-  Sprite.painted(@radius, pen => {
-    @stamp(pen)
-    pen.global_composite_operation = :source_atop
-    pen.fill_style = color
-    pen.fill_rect(-2, -2, 4, 4)
-  })
 }
 
 // Draws the sprite with its rim pushed to the outline, and everything inside moved in proportion. A
@@ -79,10 +79,16 @@ pub fn fill_circle(pen: Pen, radius: F64, at: Point = Point {}) {
   pen.fill()
 }
 
+// Lays a color over whatever has been painted so far.
+pub fn tint(pen: Pen, color: Str) {
+  pen.save()
+  pen.global_composite_operation = :source_atop
+  pen.fill_style = color
+  pen.fill_rect(-2, -2, 4, 4)
+  pen.restore()
+}
+
 // Replaces what's on a canvas of the page. The pen's unit is half the canvas's width.
 pub fn show(canvas: HTMLCanvasElement, paint: fn(Pen)) {
-  screen = canvas.get_context("2d") else return
-  frame = Sprite.painted(F64(canvas.width) / 2.0, paint)
-  screen.clear_rect(0, 0, canvas.width, canvas.height)
-  screen.draw_image(frame.canvas, -2, -2)
+  Sprite { canvas, radius: F64(canvas.width) / 2.0 }.repaint(paint)
 }

@@ -1,0 +1,43 @@
+import test_tabs { open_tab }
+import ../helpers { crossings, glass_at, open_daisy, play }
+
+with test_tabs
+
+test "coats are painted from the inside out, on the target and on the rod in hand" {
+  tab = open_tab("/")
+  play(tab, ["Dip in blue", "Dip in white"])
+  distances = [0.2, 0.55, 0.88, 1.08]
+  expect distances.map(at => glass_at(tab, "#target", 270.0, at)) == ["red", "white", "blue", "air"]
+  expect distances.map(at => glass_at(tab, "#in-hand", 270.0, at))
+    == ["red", "blue", "white", "air"]
+}
+
+test "a pinch reaches every layer, and a later coat is round" {
+  tab = open_tab("/")
+  play(tab, ["Dip in white", "Dip in blue", "Next flower", "Dip in aqua", "Pinch to 6 points"])
+  expect crossings(tab, "#target", 0.31, "yellow") == 5
+  expect crossings(tab, "#in-hand", 0.38, "yellow") == 6
+  expect crossings(tab, "#in-hand", 0.85, "air") == 6
+  play(tab, ["Dip in violet"])
+  expect crossings(tab, "#in-hand", 0.75, "violet") == 6
+  expect glass_at(tab, "#in-hand", 30.0, 0.95) == "violet"
+}
+
+test "a bundle shows whole copies of the rod, around the chosen heart" {
+  tab = open_tab("/")
+  open_daisy(tab)
+  play(tab, ["Dip in pink", "Dip in green", "Bundle 6 copies", "Around rod 2"])
+  expect crossings(tab, "#target", 0.64, "yellow") == 8
+  expect crossings(tab, "#in-hand", 0.67, "yellow") == 6
+
+  // This goes up through the heart, and then through the top petal.
+  expect [0.05, 0.24, 0.39, 0.48, 0.67, 0.85, 0.95].map(at => glass_at(tab, "#in-hand", 0.0, at))
+    == ["yellow", "pink", "green", "pink", "yellow", "pink", "green"]
+}
+
+test "each sample on the rack shows the rod as it was then" {
+  tab = open_tab("/")
+  play(tab, ["Dip in blue", "Dip in white", "Undo", "Dip in red"])
+  expect [1, 2, 3].map(at => glass_at(tab, "#rack li:nth-child({at}) canvas", 90.0, 0.86))
+    == ["red", "blue", "red"]
+}
