@@ -1,10 +1,10 @@
-import test_tabs { css, open_tab, role }
-import ./helpers { counts, in_hand, open_daisy, play, status }
+import test_tabs { css, role }
+import ./helpers { counts, in_hand, open_daisy, open_page, play, status }
 
 with test_tabs
 
 test "the first flower offers only its own tools, and can be made flawlessly" {
-  tab = open_tab("/")
+  tab = open_page()
   expect tab.texts(css(".tool")) == ["White", "Red", "Blue"]
   expect counts(tab) == ["0", "4"] and status(tab) == "You have a plain red rod."
   play(tab, ["Dip in white", "Dip in blue"])
@@ -15,7 +15,7 @@ test "the first flower offers only its own tools, and can be made flawlessly" {
 }
 
 test "a color that's dipped twice is one layer, and two moves" {
-  tab = open_tab("/")
+  tab = open_page()
   play(tab, ["Dip in white", "Dip in white"])
   expect status(tab) == "More white on white is still one layer."
   expect tab.texts(css("#rack li")) == ["1", "2"]
@@ -25,7 +25,7 @@ test "a color that's dipped twice is one layer, and two moves" {
 }
 
 test "Undo brings back the rod but not the move" {
-  tab = open_tab("/")
+  tab = open_page()
   expect tab.is_disabled("Undo")
   play(tab, ["Dip in blue", "Dip in white", "Undo"])
   expect in_hand(tab) == "Your rod: red rod, coated blue" and counts(tab) == ["2", "4"]
@@ -38,13 +38,13 @@ test "Undo brings back the rod but not the move" {
 }
 
 test "Start over clears the count" {
-  tab = open_tab("/")
+  tab = open_page()
   play(tab, ["Dip in blue", "Start over"])
   expect in_hand(tab) == "Your rod: red rod" and counts(tab) == ["0", "4"]
 }
 
 test "a bundle waits for one of the earlier rods, and is one move" {
-  tab = open_tab("/")
+  tab = open_page()
   open_daisy(tab)
   expect tab.is_disabled("Bundle 8 copies")
   play(tab, ["Dip in white", "Dip in pink", "Bundle 6 copies", "Bundle 8 copies"])
@@ -57,7 +57,7 @@ test "a bundle waits for one of the earlier rods, and is one move" {
 }
 
 test "a bundle that's given up costs nothing" {
-  tab = open_tab("/")
+  tab = open_page()
   open_daisy(tab)
   play(tab, ["Dip in white", "Bundle 8 copies"])
   match each("escape", "Cancel", "Bundle 8 copies") {
@@ -70,16 +70,33 @@ test "a bundle that's given up costs nothing" {
 }
 
 test "another move ends the wait for a heart" {
-  tab = open_tab("/")
+  tab = open_page()
   open_daisy(tab)
   play(tab, ["Dip in white", "Bundle 8 copies", "Dip in green"])
   expect tab.count(css("#rack button")) == 0 and status(tab) == "Dipped in green."
 }
 
 test "the tools stop at the fourteenth step, and Undo frees them" {
-  tab = open_tab("/")
+  tab = open_page()
   for _ in 0..7 { play(tab, ["Dip in blue", "Dip in white"]) }
   expect status(tab) == "The rod is drawn as fine as it will go." and tab.is_disabled("Dip in red")
   tab.click("Undo")
   expect tab.is_enabled("Dip in red")
+}
+
+test "the result waits for the glass to cool, unless motion is reduced" {
+  tab = open_page()
+  is_reduced = each(false, true)
+  tab.set_reduced_motion(is_reduced)
+  tab.click("Dip in white")
+  tab.click("Dip in blue")
+  expect status(tab) == "It's a match!" and tab.is_visible("Flawless") == is_reduced
+}
+
+test "a double click on the winning move is one move" {
+  tab = open_page()
+  tab.click("Dip in white")
+  tab.double_click("Dip in blue")
+  play(tab, [])
+  expect tab.is_visible("Flawless") and counts(tab) == ["2", "4"]
 }

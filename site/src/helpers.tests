@@ -1,7 +1,16 @@
-import test_tabs { BrowserTab, css }
+import test_tabs { BrowserTab, css, open_tab, wait }
 
+// A tab that draws few frames, since no test needs them all.
+pub fn open_page() -> BrowserTab {
+  tab = open_tab("/")
+  tab.set_frame_rate(4)
+  tab
+}
+
+// Presses each button in turn, and lets the glass cool.
 pub fn play(tab: BrowserTab, buttons: [Str]) {
   for button in buttons { tab.click(button) }
+  wait(1500ms)
 }
 
 // The moves spent, and the count to beat.

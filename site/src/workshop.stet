@@ -1,4 +1,5 @@
 // What's on the bench, and what the player is in the middle of.
+import ./motion
 import ./rules/bench { Bench }
 import ./rules/book
 import ./rules/rack { Move }
@@ -9,6 +10,9 @@ pub var bench = Bench.for_level(book.levels[0])
 
 // A bundle takes two presses. This is its number of petals while it waits for a heart.
 pub var cut: Count? = none
+
+// The place on the rack that the pointer or the focus is on, which the waiting bundle tries on.
+pub var tried_heart: Size? = none
 
 // A sentence about the last thing that the player did.
 pub var remark = ""
@@ -23,7 +27,11 @@ pub fn make(move: Move) {
   steps_before = @bench.rack.steps()
   if not @bench.make(move) { return }
   tidy_up()
-  @remark = remark_on(move, has_melted: @bench.rack.steps() == steps_before)
+  has_melted = @bench.rack.steps() == steps_before
+  @remark = remark_on(move, has_melted: has_melted)
+
+  // A bundle's petals have already spread, while it waited for its heart.
+  motion.heat_up(reshapes: not has_melted and move is not :bundle(_, _))
 }
 
 fn remark_on(move: Move, has_melted: Bool = false) -> Text {
@@ -37,10 +45,18 @@ fn remark_on(move: Move, has_melted: Bool = false) -> Text {
 
 // Choosing the same size again puts the pieces back.
 pub fn toggle_cut(petals: Count) {
-  @cut = if @cut == some(petals) { none } else { petals }
+  if @cut == some(petals) { return cancel_cut() }
+  @cut = petals
+  motion.heat_up(reshapes: true)
 }
 
-pub fn cancel_cut() { @cut = none }
+pub fn cancel_cut() {
+  if @cut is not none { tidy_up() }
+}
+
+pub fn try_heart(place: Size?) {
+  @tried_heart = if @cut is none { none } else { place }
+}
 
 pub fn bundle_around(heart: Size) {
   if @cut is some(petals) { make(:bundle(petals, heart)) }
@@ -50,6 +66,7 @@ pub fn undo() {
   if @cut is not none { return cancel_cut() }
   if not @bench.can_undo() { return }
   @bench.undo()
+  tidy_up()
   @remark = "Back to rod {@bench.rack.steps() + 1}. The move still counts."
 }
 
@@ -60,5 +77,7 @@ pub fn start_over() {
 
 fn tidy_up() {
   @cut = none
+  @tried_heart = none
   @remark = ""
+  motion.settle()
 }

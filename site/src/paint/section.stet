@@ -6,27 +6,51 @@ import math { tau }
 import ../rules/glass { Color }
 import ../rules/rod { Count, Rod }
 import ./point { Point }
-import ./shapes
+import ./shapes { Outline }
 import ./sprite { Pen, Sprite, fill_circle }
 
 // A part is never painted smaller than this many pixels, so that it keeps its mix of colors.
 const least_radius = 3.0
 
+// No petal reaches further than this from its own center.
+const petal_size = 0.5
+
+// A rod's last step, with pictures of what went into it.
+pub type Step =
+  | core(color: Color)
+  | coat(inner: Sprite, share: F64, color: Color)
+  | pinch(inner: Sprite, outline: Outline)
+  | bundle(ring: Ring)
+
+// `bent` is scratch space, where the petal is bent once for all its copies.
+pub data Ring { round: Sprite, bent: Sprite, petals: Count, heart: Sprite? }
+
 pub fn picture(rod: Rod, wanted_radius: F64) -> Sprite {
   radius = max(wanted_radius, least_radius)
-  Sprite.painted(radius, pen => match rod {
-    :plain(color) => paint_layer(pen, color, radius)
+  step = last_step(rod, radius)
+  Sprite.painted(radius, pen => step.paint(pen, radius, 1.0))
+}
+
+pub fn last_step(rod: Rod, radius: F64) -> Step {
+  match rod {
+    :plain(color) => :core(color)
     :coated(inner, color) => {
       share = shapes.share_under_coat(inner)
-      paint_layer(pen, color, radius)
-      picture(inner, radius * share).stamp(pen, size: share)
+      :coat(picture(inner, radius * share), share, color)
     }
-    :pinched(inner, points) => picture(inner, radius).bend(pen, shapes.star(points, wedges(radius)))
-    :bundled(petal, petals, heart) => {
-      share = shapes.heart_radius(petals)
-      picture(heart, radius * share).stamp(pen, size: share)
-      paint_petals(pen, picture(petal, radius * petal_size), petals)
-    }
+    :pinched(inner, points) => :pinch(picture(inner, radius), shapes.star(points, wedges(radius)))
+    :bundled(petal, petals, heart) => bundle_step(petal, petals, heart, radius)
+  }
+}
+
+// A bundle has no heart while the player is choosing one.
+pub fn bundle_step(petal: Rod, petals: Count, heart: read Rod?, radius: F64) -> Step {
+  round = picture(petal, radius * petal_size)
+  :bundle(Ring {
+    round,
+    bent: Sprite.blank(round.radius),
+    petals,
+    heart: heart.map(rod => picture(rod, radius * shapes.heart_radius(petals))),
   })
 }
 
@@ -35,17 +59,47 @@ fn wedges(radius: F64) -> Size {
   if radius > 120.0 { 240 } else { 120 }
 }
 
-// No petal reaches further than this from its own center.
-const petal_size = 0.5
+// `done` is 0 for the rod as it was before the step, and 1 for the rod that the step makes.
+pub fn Step.paint(self, pen: Pen, radius: F64, done: F64) {
+  match self {
+    :core(color) => paint_layer(pen, color, radius)
+    :coat(inner, share, color) => {
+      pen.global_alpha = min(3.0 * done, 1.0)
+      paint_layer(pen, color, radius)
+      pen.global_alpha = 1.0
+      inner.stamp(pen, size: toward(share, done))
+    }
+    :pinch(inner, outline) => inner.bend(pen, outline.map(reach => toward(reach, done)))
+    :bundle(ring) => ring.paint(pen, done)
+  }
+}
 
-fn paint_petals(pen: Pen, round: Sprite, petals: Count) {
-  outline = shapes.petal(petals, 60).map(reach => reach / petal_size)
-  petal = Sprite.painted(round.radius, petal_pen => round.bend(petal_pen, outline))
-  for at in 0..petals {
+// A size on its way from 1 to its final value.
+fn toward(final: F64, done: F64) -> F64 { 1.0 + (final - 1.0) * done }
+
+fn Ring.paint(self, pen: Pen, done: F64) {
+  if @heart is some(heart) {
+    heart.stamp(pen, size: shapes.heart_radius(@petals))
+  } else {
+    paint_gap(pen, shapes.heart_radius(@petals) * 0.85)
+  }
+
+  outline = shapes.petal(@petals, 60).map(reach => toward(reach / petal_size, done))
+  @bent.repaint(scratch => @round.bend(scratch, outline))
+  top = Point { y: -shapes.petal_distance(@petals) * done }
+  for at in 0..@petals {
     pen.save()
-    pen.rotate(tau * F64(at) / F64(petals))
-    petal.stamp(pen, size: petal_size, at: Point { y: -shapes.petal_distance(petals) })
+    pen.rotate(tau * F64(at) / F64(@petals))
+    @bent.stamp(pen, size: toward(petal_size, done), at: top)
     pen.restore()
+  }
+}
+
+// A circle of dots marks where the heart will go.
+fn paint_gap(pen: Pen, radius: F64) {
+  pen.fill_style = "#ffab5c"
+  for at in 0..24 {
+    fill_circle(pen, 0.012, at: Point.toward(tau * F64(at) / 24.0) * radius)
   }
 }
 

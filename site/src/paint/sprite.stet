@@ -9,11 +9,15 @@ pub type Pen = CanvasRenderingContext2D
 // A picture of whatever lies within 1 of the origin, at `radius` pixels to the unit.
 pub data Sprite { canvas: HTMLCanvasElement, radius: F64 }
 
-pub fn Sprite.painted(radius: F64, paint: fn(Pen)) -> Sprite {
+pub fn Sprite.blank(radius: F64) -> Sprite {
   canvas = document.create_element("canvas")
   canvas.width = 2.0 * (radius.ceil() + 2.0)
   canvas.height = canvas.width
-  sprite = Sprite { canvas, radius }
+  Sprite { canvas, radius }
+}
+
+pub fn Sprite.painted(radius: F64, paint: fn(Pen)) -> Sprite {
+  sprite = Sprite.blank(radius)
   sprite.repaint(paint)
   sprite
 }

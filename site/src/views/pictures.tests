@@ -1,10 +1,10 @@
-import test_tabs { open_tab }
-import ../helpers { crossings, glass_at, open_daisy, play }
+import test_tabs { wait }
+import ../helpers { crossings, glass_at, open_daisy, open_page, play }
 
 with test_tabs
 
 test "coats are painted from the inside out, on the target and on the rod in hand" {
-  tab = open_tab("/")
+  tab = open_page()
   play(tab, ["Dip in blue", "Dip in white"])
   distances = [0.2, 0.55, 0.88, 1.08]
   expect distances.map(at => glass_at(tab, "#target", 270.0, at)) == ["red", "white", "blue", "air"]
@@ -13,8 +13,9 @@ test "coats are painted from the inside out, on the target and on the rod in han
 }
 
 test "a pinch reaches every layer, and a later coat is round" {
-  tab = open_tab("/")
-  play(tab, ["Dip in white", "Dip in blue", "Next flower", "Dip in aqua", "Pinch to 6 points"])
+  tab = open_page()
+  play(tab, ["Dip in white", "Dip in blue"])
+  play(tab, ["Next flower", "Dip in aqua", "Pinch to 6 points"])
   expect crossings(tab, "#target", 0.31, "yellow") == 5
   expect crossings(tab, "#in-hand", 0.38, "yellow") == 6
   expect crossings(tab, "#in-hand", 0.85, "air") == 6
@@ -24,7 +25,7 @@ test "a pinch reaches every layer, and a later coat is round" {
 }
 
 test "a bundle shows whole copies of the rod, around the chosen heart" {
-  tab = open_tab("/")
+  tab = open_page()
   open_daisy(tab)
   play(tab, ["Dip in pink", "Dip in green", "Bundle 6 copies", "Around rod 2"])
   expect crossings(tab, "#target", 0.64, "yellow") == 8
@@ -36,8 +37,40 @@ test "a bundle shows whole copies of the rod, around the chosen heart" {
 }
 
 test "each sample on the rack shows the rod as it was then" {
-  tab = open_tab("/")
+  tab = open_page()
   play(tab, ["Dip in blue", "Dip in white", "Undo", "Dip in red"])
   expect [1, 2, 3].map(at => glass_at(tab, "#rack li:nth-child({at}) canvas", 90.0, 0.86))
     == ["red", "blue", "red"]
+}
+
+test "a waiting bundle tries on the heart under the pointer, and goes back if it's canceled" {
+  tab = open_page()
+  open_daisy(tab)
+  play(tab, ["Dip in pink", "Dip in green", "Bundle 6 copies"])
+  expect glass_at(tab, "#in-hand", 0.0, 0.22) == "air"
+  tab.hover("Around rod 2")
+  expect glass_at(tab, "#in-hand", 0.0, 0.22) == "pink"
+  tab.hover("Around rod 1")
+  expect glass_at(tab, "#in-hand", 0.0, 0.22) == "yellow"
+  tab.press("ctrl+z")
+  expect glass_at(tab, "#in-hand", 30.0, 0.9) == "green"
+}
+
+test "Undo in the middle of a move shows the earlier rod, cold" {
+  tab = open_page()
+  tab.click("Dip in white")
+  tab.click("Dip in red")
+  wait(300ms)
+  tab.click("Undo")
+  expect [0.4, 0.6].map(at => glass_at(tab, "#in-hand", 90.0, at)) == ["red", "white"]
+}
+
+test "a matched rod comes round to the target's angle" {
+  tab = open_page()
+  play(tab, ["Dip in white", "Dip in blue"])
+  play(tab, ["Next flower", "Dip in white", "Dip in violet", "Pinch to 5 points"])
+  expect glass_at(tab, "#target", 0.0, 0.9) == "air"
+  for degrees in [0.0, 20.0, 40.0, 60.0] {
+    expect glass_at(tab, "#in-hand", degrees, 0.9) == glass_at(tab, "#target", degrees, 0.9)
+  }
 }

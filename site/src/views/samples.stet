@@ -12,6 +12,9 @@ pub view Samples() {
           <button
             class="plain sample"
             aria-label="Around rod {place + 1}"
+            on.pointerenter={workshop.try_heart(place)}
+            on.pointerleave={workshop.try_heart(none)}
+            on.focus={workshop.try_heart(place)}
             on.click={workshop.bundle_around(place)}
           >
             <Slice rod={rod} pixels={128} aria-hidden="true"/>

@@ -1,10 +1,12 @@
 // The screen where the game is played: the target and the rod in hand, over the rack.
 import icons { Icon }
 import extra/zoomable { Zoomable }
+import ../motion
 import ../rules/book
 import ../rules/level { Level }
 import ../rules/rack { most_steps }
 import ../workshop
+import ./in_hand { InHand }
 import ./outcome { Outcome }
 import ./pictures { Slice }
 import ./samples { Samples }
@@ -17,14 +19,7 @@ pub view Workbench() {
       <Target key={level.name} level={level}/>
     }
     <figure class="in-hand">
-      rod = workshop.bench.rack.in_hand()
-      <Slice
-        id="in-hand"
-        rod={rod}
-        pixels={880}
-        role="img"
-        aria-label="Your rod: {rod.description()}"
-      />
+      <InHand final_turn={workshop.bench.level.map(level => turn_of(level)) else 0.0}/>
       <figcaption>"Your rod"</figcaption>
     </figure>
     <div class="rack">
@@ -32,7 +27,9 @@ pub view Workbench() {
       <Samples/>
     </div>
     <aside>
-      if workshop.bench.grade() is some(grade) {
+      // The result waits for the glass to cool, so that a double click can't press one of its
+      // buttons.
+      if workshop.bench.grade() is some(grade) and not motion.is_hot {
         <Outcome grade={grade}/>
       } else {
         <Tools/>
@@ -50,7 +47,7 @@ fn status() -> Text {
 
   if bench.is_matched() { return "It's a match!" }
   if bench.rack.steps() == most_steps { return "The rod is drawn as fine as it will go." }
-  if workshop.remark.is_empty() { return "You have a plain {bench.rack.core.name} rod." }
+  if bench.spent == 0 { return "You have a plain {bench.rack.core.name} rod." }
   workshop.remark
 }
 
@@ -71,6 +68,9 @@ view Heading(level: Level) {
   </dl>
 }
 
+// Each target lies at an angle of its own, as a cut slice would.
+fn turn_of(level: Level) -> F64 { 0.2 + 0.17 * F64(level.name.size % 7) }
+
 view Target(level: Level) {
   var zoom = zoomable.Zoom.new()
 
@@ -83,6 +83,7 @@ view Target(level: Level) {
         id="target"
         rod={level.target()}
         pixels={@pixels}
+        turn={turn_of(level)}
         role="img"
         aria-label="Target: {level.target().description()}"
       />
@@ -97,7 +98,10 @@ view Corrections() {
       <Icon name={icons.undo_2}/>
       if workshop.cut is none { "Undo" } else { "Cancel" }
     </button>
-    <button disabled={workshop.bench.spent == 0} on.click={workshop.start_over()}>
+    <button
+      disabled={workshop.bench.spent == 0 or workshop.bench.is_matched()}
+      on.click={workshop.start_over()}
+    >
       <Icon name={icons.rotate_ccw}/>
       "Start over"
     </button>
