@@ -19,6 +19,9 @@ body {
 }
 
 h1, h2, h3 { font-family: var(--font-heading); font-weight: 400; letter-spacing: 0 }
+h2 { font-size: 2.1rem }
+hgroup { display: grid; gap: 2px }
+hgroup > * { margin: 0 }
 canvas { display: block; width: 100%; height: auto }
 
 .page { max-width: 1360px; margin-inline: auto; padding: 0 28px 20px; background: none }
@@ -36,6 +39,9 @@ canvas { display: block; width: 100%; height: auto }
 
 h1 { margin: 0; font-size: 1.35rem; font-style: italic }
 
+[role="tablist"] { align-self: end; border: 0; box-shadow: none }
+[role="tabpanel"] { padding: 0 }
+
 .eyebrow {
   font-size: 0.72rem;
   letter-spacing: 0.14em;
@@ -44,6 +50,7 @@ h1 { margin: 0; font-size: 1.35rem; font-style: italic }
 }
 
 @media (width < 900px) {
+  h2 { font-size: 1.5rem }
   .page { padding-inline: 12px }
   .page > header { min-height: 0; margin-bottom: 10px; padding-top: 8px }
 }

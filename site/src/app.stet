@@ -1,4 +1,7 @@
 import widgets/shortcuts
+import widgets/tabs
+import ./screens { Screen }
+import ./views/pattern_book { PatternBook }
 import ./views/workbench { Workbench }
 import ./workshop
 
@@ -13,6 +16,7 @@ view Page() {
   var listener = shortcuts.Listener()
 
   fn hear(key: KeyEvent) {
+    if screens.current != :bench { return }
     match @listener.press(key, commands) else return {
       :undo => workshop.undo()
       :cancel => workshop.cancel_cut()
@@ -20,7 +24,25 @@ view Page() {
   }
 
   <div class="page dark" on.keydown={hear(event)}>
-    <header><h1>"Flowers in the Rod"</h1></header>
-    <main><Workbench/></main>
+    <header>
+      <h1>"Flowers in the Rod"</h1>
+      <tabs.Tabs
+        id="screens"
+        aria-label="Screens"
+        items={Screen.all}
+        selected={screens.current}
+        on.select={screens.show(value)}
+      >
+        view label(screen) { {screen.label} }
+      </tabs.Tabs>
+    </header>
+    <main>
+      <tabs.Panel id="screens">
+        match screens.current {
+          :bench => <Workbench/>
+          :book => <PatternBook/>
+        }
+      </tabs.Panel>
+    </main>
   </div>
 }

@@ -1,5 +1,5 @@
 import test_tabs { css, role }
-import ./helpers { counts, in_hand, open_daisy, open_page, play, status }
+import ./helpers { counts, in_hand, open_flower, open_page, play, status }
 
 with test_tabs
 
@@ -45,7 +45,7 @@ test "Start over clears the count" {
 
 test "a bundle waits for one of the earlier rods, and is one move" {
   tab = open_page()
-  open_daisy(tab)
+  open_flower(tab, "Daisy")
   expect tab.is_disabled("Bundle 8 copies")
   play(tab, ["Dip in white", "Dip in pink", "Bundle 6 copies", "Bundle 8 copies"])
   expect status(tab) == "Pick an earlier rod for the 8 copies to go around."
@@ -58,7 +58,7 @@ test "a bundle waits for one of the earlier rods, and is one move" {
 
 test "a bundle that's given up costs nothing" {
   tab = open_page()
-  open_daisy(tab)
+  open_flower(tab, "Daisy")
   play(tab, ["Dip in white", "Bundle 8 copies"])
   match each("escape", "Cancel", "Bundle 8 copies") {
     "escape" => tab.press("escape")
@@ -71,7 +71,7 @@ test "a bundle that's given up costs nothing" {
 
 test "another move ends the wait for a heart" {
   tab = open_page()
-  open_daisy(tab)
+  open_flower(tab, "Daisy")
   play(tab, ["Dip in white", "Bundle 8 copies", "Dip in green"])
   expect tab.count(css("#rack button")) == 0 and status(tab) == "Dipped in green."
 }

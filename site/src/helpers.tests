@@ -20,11 +20,9 @@ pub fn status(tab: BrowserTab) -> Text { tab.texts(css(".rack [role=status]")).j
 
 pub fn in_hand(tab: BrowserTab) -> Text { tab.attribute(css("#in-hand"), "aria-label") else "" }
 
-pub fn open_daisy(tab: BrowserTab) {
-  play(tab, ["Dip in white", "Dip in blue"])
-  tab.click("Next flower")
-  play(tab, ["Dip in white", "Dip in violet", "Pinch to 5 points"])
-  tab.click("Next flower")
+pub fn open_flower(tab: BrowserTab, name: Str) {
+  tab.click("Pattern book")
+  tab.click(css(".pattern strong", text: name))
 }
 
 const swatches = [

@@ -4,9 +4,14 @@ import ./rules/bench { Bench }
 import ./rules/book
 import ./rules/rack { Move }
 import ./rules/rod { Count }
+import ./saved
+import ./screens
 
-pub var level_number: Size = 0
-pub var bench = Bench.for_level(book.levels[0])
+pub var level_number = saved.scores.first_unmatched(book.levels) else 0
+pub var bench = Bench.for_level(book.levels[@level_number])
+
+// Unfinished rods wait here while the player is at another level.
+var set_aside = Map<Size, Bench>()
 
 // A bundle takes two presses. This is its number of petals while it waits for a heart.
 pub var cut: Count? = none
@@ -18,14 +23,17 @@ pub var tried_heart: Size? = none
 pub var remark = ""
 
 pub fn open(number: Size) {
+  if not @bench.is_matched() { @set_aside[@level_number] = @bench }
   @level_number = number
-  @bench = Bench.for_level(book.levels[number])
+  @bench = @set_aside.swap_remove(number) else Bench.for_level(book.levels[number])
   tidy_up()
+  screens.show(:bench)
 }
 
 pub fn make(move: Move) {
   steps_before = @bench.rack.steps()
   if not @bench.make(move) { return }
+  if @bench.is_matched() { saved.record_match(@bench) }
   tidy_up()
   has_melted = @bench.rack.steps() == steps_before
   @remark = remark_on(move, has_melted: has_melted)

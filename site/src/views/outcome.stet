@@ -1,6 +1,7 @@
 // What takes the place of the tools once the target is matched.
 import ../rules/book
 import ../rules/level { Grade }
+import ../screens
 import ../workshop
 
 pub view Outcome(grade: Grade) {
@@ -12,6 +13,10 @@ pub view Outcome(grade: Grade) {
     <p>"You made it in {workshop.bench.spent} moves. {advice(grade)}"</p>
     if @next < book.levels.size {
       <button class="primary" autofocus on.click={workshop.open(@next)}>"Next flower"</button>
+    } else {
+      <button class="primary" autofocus on.click={screens.show(:book)}>
+        "Open the pattern book"
+      </button>
     }
     <button class="ghost" on.click={workshop.start_over()}>"Make it again"</button>
   </section>

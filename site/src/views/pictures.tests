@@ -1,5 +1,5 @@
 import test_tabs { wait }
-import ../helpers { crossings, glass_at, open_daisy, open_page, play }
+import ../helpers { crossings, glass_at, open_flower, open_page, play }
 
 with test_tabs
 
@@ -14,8 +14,8 @@ test "coats are painted from the inside out, on the target and on the rod in han
 
 test "a pinch reaches every layer, and a later coat is round" {
   tab = open_page()
-  play(tab, ["Dip in white", "Dip in blue"])
-  play(tab, ["Next flower", "Dip in aqua", "Pinch to 6 points"])
+  open_flower(tab, "Periwinkle")
+  play(tab, ["Dip in aqua", "Pinch to 6 points"])
   expect crossings(tab, "#target", 0.31, "yellow") == 5
   expect crossings(tab, "#in-hand", 0.38, "yellow") == 6
   expect crossings(tab, "#in-hand", 0.85, "air") == 6
@@ -26,7 +26,7 @@ test "a pinch reaches every layer, and a later coat is round" {
 
 test "a bundle shows whole copies of the rod, around the chosen heart" {
   tab = open_page()
-  open_daisy(tab)
+  open_flower(tab, "Daisy")
   play(tab, ["Dip in pink", "Dip in green", "Bundle 6 copies", "Around rod 2"])
   expect crossings(tab, "#target", 0.64, "yellow") == 8
   expect crossings(tab, "#in-hand", 0.67, "yellow") == 6
@@ -45,7 +45,7 @@ test "each sample on the rack shows the rod as it was then" {
 
 test "a waiting bundle tries on the heart under the pointer, and goes back if it's canceled" {
   tab = open_page()
-  open_daisy(tab)
+  open_flower(tab, "Daisy")
   play(tab, ["Dip in pink", "Dip in green", "Bundle 6 copies"])
   expect glass_at(tab, "#in-hand", 0.0, 0.22) == "air"
   tab.hover("Around rod 2")
@@ -67,8 +67,8 @@ test "Undo in the middle of a move shows the earlier rod, cold" {
 
 test "a matched rod comes round to the target's angle" {
   tab = open_page()
-  play(tab, ["Dip in white", "Dip in blue"])
-  play(tab, ["Next flower", "Dip in white", "Dip in violet", "Pinch to 5 points"])
+  open_flower(tab, "Periwinkle")
+  play(tab, ["Dip in white", "Dip in violet", "Pinch to 5 points"])
   expect glass_at(tab, "#target", 0.0, 0.9) == "air"
   for degrees in [0.0, 20.0, 40.0, 60.0] {
     expect glass_at(tab, "#in-hand", degrees, 0.9) == glass_at(tab, "#target", degrees, 0.9)

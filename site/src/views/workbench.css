@@ -9,9 +9,6 @@
 }
 
 header { grid-area: heading }
-hgroup { display: grid; gap: 2px }
-hgroup > * { margin: 0 }
-h2 { font-size: 2.1rem }
 
 .counts { grid-area: counts; display: flex; align-self: center; margin: 0; text-align: center }
 .counts div { flex: 1 }
@@ -57,7 +54,6 @@ aside {
     gap: 8px;
   }
 
-  h2 { font-size: 1.5rem }
   .counts div { display: flex; gap: 8px; align-items: baseline; justify-content: center }
   dd { font-size: 1.4rem }
   aside { gap: 10px; padding: 0; border: 0; background: none }

@@ -1,0 +1,10 @@
+// Which of the page's screens is showing.
+
+pub table Screen | label: Str {
+  bench          | "Bench"
+  book           | "Pattern book"
+}
+
+pub var current = Screen.bench
+
+pub fn show(screen: Screen) { @current = screen }

@@ -1,0 +1,29 @@
+ul {
+  display: grid;
+  grid-template-columns: repeat(auto-fill, minmax(max(150px, 15%), 1fr));
+  gap: 12px;
+  margin: 18px 0 0;
+  padding: 0;
+  list-style: none;
+}
+
+li { display: grid; margin: 0 }
+
+.pattern {
+  display: grid;
+  gap: 0;
+  align-content: start;
+  justify-items: center;
+  padding: 10px;
+  border: 1px solid var(--border);
+  border-radius: 16px;
+  background: #ffffff08;
+  text-align: center;
+  cursor: pointer;
+}
+
+.pattern:hover { border-color: var(--ember) }
+.pattern :global(canvas) { max-width: 116px; transition: rotate 0.8s }
+.pattern:hover :global(canvas) { rotate: 20deg }
+strong { margin-top: 2px; font: 1.1rem var(--font-heading) }
+small { color: var(--muted-foreground) }

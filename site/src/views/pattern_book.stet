@@ -1,0 +1,39 @@
+// Every target, with the player's best result on each.
+import ../rules/book
+import ../rules/level { Level }
+import ../saved
+import ../workshop
+import ./outcome { Stars }
+import ./pictures { Slice }
+
+pub view PatternBook() {
+  live matched = book.levels.count(level => saved.scores.grade(level) is not none)
+  live stars = book.levels.sum(level => saved.scores.stars(level))
+
+  <hgroup>
+    <p class="eyebrow">
+      "{@matched} of {book.levels.size} matched · {@stars} of {3 * book.levels.size} stars"
+    </p>
+    <h2>"Pattern book"</h2>
+    <p>
+      "A match earns one star, beating the count earns two, and the fewest possible moves earn three."
+    </p>
+  </hgroup>
+  <ul>
+    for number, level in book.levels key number {
+      <li><Pattern level={level} on.click={workshop.open(number)}/></li>
+    }
+  </ul>
+}
+
+view Pattern(level: Level, ...button) {
+  <button class="plain pattern" ...>
+    <Slice rod={level.target()} pixels={260} aria-hidden="true"/>
+    <strong>{level.name}</strong>
+    <Stars count={saved.scores.stars(level)}/>
+    <small>
+      if saved.scores.best.get(level.name) is some(best) { "Best {best} · " }
+      "{level.count_to_beat()} to beat"
+    </small>
+  </button>
+}

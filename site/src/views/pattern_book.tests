@@ -1,0 +1,58 @@
+import test_tabs { BrowserTab, css, role }
+import ../helpers { counts, glass_at, in_hand, open_flower, open_page, play }
+
+with test_tabs
+
+fn scores(tab: BrowserTab) -> List<Text> { tab.texts(css(".pattern small"))[..3] }
+
+test "the book shows the best attempt at each flower, even after a reload" {
+  tab = open_page()
+  play(tab, ["Dip in red", "Dip in white", "Dip in blue"])
+  play(tab, ["Make it again", "Dip in red", "Dip in red", "Dip in white", "Dip in blue"])
+  play(tab, ["Next flower", "Dip in white", "Dip in violet", "Pinch to 5 points"])
+  tab.reload()
+  expect tab.texts(css("h2")) == ["Daisy"]
+  tab.click("Pattern book")
+  expect tab.is_visible("2 of 16 matched · 5 of 48 stars")
+  expect scores(tab) == ["Best 3 · 4 to beat", "Best 3 · 5 to beat", "5 to beat"]
+  expect [0, 1, 2, 3].map(stars => tab.count(role(:img, "{stars} of 3 stars"))) == [14, 0, 1, 1]
+  expect glass_at(tab, "main li:nth-child(3) canvas", 0.0, 0.1) == "yellow"
+}
+
+test "an unfinished rod waits while another flower is tried, and a finished one doesn't" {
+  tab = open_page()
+  play(tab, ["Dip in white"])
+  open_flower(tab, "Lotus")
+  expect in_hand(tab) == "Your rod: yellow rod" and counts(tab) == ["0", "11"]
+  open_flower(tab, "Bullseye")
+  expect in_hand(tab) == "Your rod: red rod, coated white" and counts(tab) == ["1", "4"]
+  play(tab, ["Dip in blue"])
+  open_flower(tab, "Bullseye")
+  expect in_hand(tab) == "Your rod: red rod"
+}
+
+test "the bench doesn't hear its keys from another screen" {
+  tab = open_page()
+  play(tab, ["Dip in white", "Pattern book"])
+  tab.press("ctrl+z")
+  tab.click("Bench")
+  expect in_hand(tab) == "Your rod: red rod, coated white"
+}
+
+test "two tabs add to the same scores" {
+  (one, other) = (open_page(), open_page())
+  open_flower(other, "Periwinkle")
+  play(one, ["Dip in white", "Dip in blue"])
+  play(other, ["Dip in white", "Dip in violet", "Pinch to 5 points"])
+  one.click("Pattern book")
+  expect scores(one) == ["Best 2 · 4 to beat", "Best 3 · 5 to beat", "5 to beat"]
+}
+
+test "scores that can't be read don't stop the game" {
+  tab = open_page()
+  tab.store(:local, "scores", "[oops")
+  tab.reload()
+  play(tab, ["Dip in white", "Dip in blue"])
+  tab.click("Pattern book")
+  expect tab.is_visible("1 of 16 matched · 3 of 48 stars")
+}
