@@ -42,6 +42,8 @@ h1 { margin: 0; font-size: 1.35rem; font-style: italic }
 [role="tablist"] { align-self: end; border: 0; box-shadow: none }
 [role="tabpanel"] { padding: 0 }
 
+.hinted { outline: 2px dashed #ffe08a; outline-offset: 1px }
+
 .eyebrow {
   font-size: 0.72rem;
   letter-spacing: 0.14em;

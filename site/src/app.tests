@@ -100,3 +100,21 @@ test "a double click on the winning move is one move" {
   play(tab, [])
   expect tab.is_visible("Flawless") and counts(tab) == ["2", "4"]
 }
+
+test "a hint costs one move, and leads back from a slip to the next right move" {
+  tab = open_page()
+  open_flower(tab, "Daisy")
+  play(tab, ["Dip in white", "Dip in pink", "Dip in green"])
+  expect status(tab) == "Dipped in green. This can't become the target now, so undo or take a hint."
+  tab.double_click("Hint")
+  expect status(tab) == "Hint: undo back to rod 2, the last one that was right."
+  expect tab.texts(css(".hinted")) == ["Undo"] and counts(tab) == ["4", "5"]
+  play(tab, ["Undo", "Undo"])
+  expect status(tab) == "Hint: bundle 8 copies around rod 1." and tab.texts(css(".hinted")) == ["8"]
+  tab.click("Bundle 8 copies")
+  expect tab.texts(css("#rack .hinted")) == ["1"]
+  play(tab, ["Around rod 1"])
+  expect tab.count(css(".hinted")) == 0 and counts(tab) == ["5", "5"]
+  tab.click("Hint")
+  expect status(tab) == "Hint: dip it in green." and tab.texts(css(".hinted")) == ["Green"]
+}

@@ -22,6 +22,8 @@ pub var tried_heart: Size? = none
 // A sentence about the last thing that the player did.
 pub var remark = ""
 
+pub live hinted_move: Move? = if @bench.hint() is some(:make(move)) { move } else { none }
+
 pub fn open(number: Size) {
   if not @bench.is_matched() { @set_aside[@level_number] = @bench }
   @level_number = number
@@ -76,6 +78,11 @@ pub fn undo() {
   @bench.undo()
   tidy_up()
   @remark = "Back to rod {@bench.rack.steps() + 1}. The move still counts."
+}
+
+pub fn buy_hint() {
+  @bench.buy_hint()
+  tidy_up()
 }
 
 pub fn start_over() {

@@ -1,10 +1,17 @@
 // One attempt at a level, or free work with every tool.
 import ./glass { Color }
+import ./hint { Hint, hint_for }
 import ./level { Grade, Level, Tools, all_tools }
 import ./rack { Move, Rack }
 
-// `spent` counts every move, including those that were undone or that changed nothing.
-pub type Bench { pub readonly level: Level?, pub readonly rack: Rack, pub readonly spent: Int }
+// `spent` counts every move, including those that were undone or that changed nothing, and every
+// hint.
+pub type Bench {
+  pub readonly level: Level?,
+  pub readonly rack: Rack,
+  pub readonly spent: Int,
+  has_hint: Bool = false,
+}
   claim @spent >= @rack.steps()
   claim every move in @rack.moves { tools_of(@level).offer(move) }
   claim if @level is some(level) { @rack.core == level.solution.core }
@@ -42,6 +49,7 @@ pub fn Bench.make(edit self, move: Move) -> Bool {
   if not @allows(move) { return false }
   @rack.make(move)
   @spent += 1
+  @has_hint = false
   true
 }
 
@@ -65,6 +73,26 @@ pub fn Bench.start_over(edit self) {
 
   @rack = Rack(@rack.core)
   @spent = 0
+  @has_hint = false
+}
+
+pub fn Bench.can_buy_hint(self) -> Bool {
+  @level is not none and not @is_matched() and not @has_hint
+}
+
+// A hint costs a move, and lasts until the next one is made.
+pub fn Bench.buy_hint(edit self) {
+  claim @spent == old @spent + (if (old self).can_buy_hint() { 1 } else { 0 })
+  claim @rack == old @rack and @level == old @level and not @can_buy_hint()
+
+  if not @can_buy_hint() { return }
+  @spent += 1
+  @has_hint = true
+}
+
+pub fn Bench.hint(self) -> Hint? {
+  level = try @level
+  if @has_hint and not @is_matched() { hint_for(@rack, level) } else { none }
 }
 
 // Nobody can match a target in fewer moves than the page calls the fewest.

@@ -11,6 +11,7 @@ pub view Samples() {
         if workshop.cut is not none and place < @rack.steps() {
           <button
             class="plain sample"
+            class.hinted={workshop.hinted_move is some(:bundle(_, heart)) and heart == place}
             aria-label="Around rod {place + 1}"
             on.pointerenter={workshop.try_heart(place)}
             on.pointerleave={workshop.try_heart(none)}

@@ -2,6 +2,7 @@
 import math { tau }
 import ../paint/point { Point }
 import ../paint/shapes
+import ../rules/rack { Move }
 import ../rules/rod { Count }
 import ../workshop
 
@@ -13,6 +14,7 @@ pub view Tools() {
     for color in @tools.pots {
       <button
         class="tool"
+        class.hinted={workshop.hinted_move == some(Move.dip(color))}
         aria-label="Dip in {color.name}"
         disabled={not workshop.bench.allows(:dip(color))}
         on.click={workshop.make(:dip(color))}
@@ -39,6 +41,7 @@ pub view Tools() {
 view Mold(points: Count) {
   <button
     class="tool"
+    class.hinted={workshop.hinted_move == some(Move.pinch(points))}
     aria-label="Pinch to {points} points"
     disabled={not workshop.bench.allows(:pinch(points))}
     on.click={workshop.make(:pinch(points))}
@@ -60,6 +63,7 @@ view Bundle(petals: Count) {
 
   <button
     class="tool"
+    class.hinted={workshop.hinted_move is some(:bundle(hinted, _)) and hinted == petals}
     aria-label="Bundle {petals} copies"
     aria-pressed={workshop.cut == some(petals)}
     disabled={not workshop.bench.allows(:bundle(petals, 0))}

@@ -45,8 +45,9 @@ aside {
   background: #ffffff08;
 }
 
-.corrections { display: flex; gap: 6px; margin-top: auto }
-.corrections button { flex: auto; padding-inline: 8px }
+.corrections { display: flex; flex-wrap: wrap; gap: 6px; margin-top: auto }
+.corrections button { flex: auto; padding-inline: 6px; font-size: 0.9rem }
+.corrections small { width: 100%; text-align: center; font-size: 0.75rem; color: var(--muted-foreground) }
 
 @media (width < 900px) {
   .workbench {

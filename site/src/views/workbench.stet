@@ -4,8 +4,8 @@ import extra/zoomable { Zoomable }
 import ../motion
 import ../rules/book
 import ../rules/level { Level }
-import ../rules/rack { most_steps }
 import ../workshop
+import ./commentary
 import ./in_hand { InHand }
 import ./outcome { Outcome }
 import ./pictures { Slice }
@@ -23,7 +23,7 @@ pub view Workbench() {
       <figcaption>"Your rod"</figcaption>
     </figure>
     <div class="rack">
-      <p role="status">{status()}</p>
+      <p role="status">{commentary.status()}</p>
       <Samples/>
     </div>
     <aside>
@@ -37,18 +37,6 @@ pub view Workbench() {
       }
     </aside>
   </div>
-}
-
-fn status() -> Text {
-  bench = workshop.bench
-  if workshop.cut is some(petals) {
-    return "Pick an earlier rod for the {petals} copies to go around."
-  }
-
-  if bench.is_matched() { return "It's a match!" }
-  if bench.rack.steps() == most_steps { return "The rod is drawn as fine as it will go." }
-  if bench.spent == 0 { return "You have a plain {bench.rack.core.name} rod." }
-  workshop.remark
 }
 
 view Heading(level: Level) {
@@ -94,7 +82,11 @@ view Target(level: Level) {
 
 view Corrections() {
   <div class="corrections">
-    <button disabled={not workshop.bench.can_undo()} on.click={workshop.undo()}>
+    <button
+      class.hinted={workshop.bench.hint() is some(:go_back(_))}
+      disabled={not workshop.bench.can_undo()}
+      on.click={workshop.undo()}
+    >
       <Icon name={icons.undo_2}/>
       if workshop.cut is none { "Undo" } else { "Cancel" }
     </button>
@@ -105,5 +97,10 @@ view Corrections() {
       <Icon name={icons.rotate_ccw}/>
       "Start over"
     </button>
+    <button disabled={not workshop.bench.can_buy_hint()} on.click={workshop.buy_hint()}>
+      <Icon name={icons.lightbulb}/>
+      "Hint"
+    </button>
+    <small>"A hint costs a move, and Undo doesn't give one back."</small>
   </div>
 }
