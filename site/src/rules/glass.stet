@@ -1,4 +1,5 @@
 // The colors of glass in the workshop. `deep` is how one looks where it's thick.
+import json { Json }
 
 pub table Color | label: Str | hex: Literal | deep: Literal {
   white         | "White"    | "#fbf7ee"    | "#b5a690"
@@ -10,3 +11,5 @@ pub table Color | label: Str | hex: Literal | deep: Literal {
   aqua          | "Aqua"     | "#5fd0e6"    | "#167fa8"
   green         | "Green"    | "#1f9a5b"    | "#084a2f"
 }
+
+pub Color is Json

@@ -1,5 +1,6 @@
 // The rack holds a sample of the rod as it was after each move. The last is the rod in hand, and
 // the earlier ones can be the heart of a bundle.
+import json { Json }
 import ./glass { Color }
 import ./rod { Count, Rod }
 
@@ -8,6 +9,7 @@ pub const most_steps = 14
 
 // A bundle's heart is a place on the rack, where 0 is the plain rod.
 pub type Move = dip(color: Color) | pinch(points: Count) | bundle(petals: Count, heart: Size)
+pub Move is Json
 
 pub type Rack {
   pub readonly core: Color,
