@@ -1,6 +1,7 @@
 import widgets/shortcuts
 import widgets/tabs
 import ./screens { Screen }
+import ./views/gallery { Gallery }
 import ./views/pattern_book { PatternBook }
 import ./views/workbench { Workbench }
 import ./workshop
@@ -41,6 +42,7 @@ view Page() {
         match screens.current {
           :bench => <Workbench/>
           :book => <PatternBook/>
+          :paperweight => <Gallery/>
         }
       </tabs.Panel>
     </main>

@@ -3,6 +3,7 @@
 pub table Screen | label: Str {
   bench          | "Bench"
   book           | "Pattern book"
+  paperweight    | "Paperweight"
 }
 
 pub var current = Screen.bench

@@ -7,7 +7,7 @@ import ../rules/glass { Color }
 import ../rules/rod { Count, Rod }
 import ./point { Point }
 import ./shapes { Outline }
-import ./sprite { Pen, Sprite, fill_circle }
+import ./sprite { Pen, Sprite, fill_circle, fill_fading }
 
 // A part is never painted smaller than this many pixels, so that it keeps its mix of colors.
 const least_radius = 3.0
@@ -109,11 +109,10 @@ fn paint_layer(pen: Pen, color: Color, radius: F64) {
   pen.fill_style = color.hex
   fill_circle(pen, 1.0)
   seam = min(0.04, 2.5 / radius)
-  shade = pen.create_radial_gradient(0, 0, 0, 0, 0, 1)
-  shade.add_color_stop(0.5, "{color.deep}00")
-  shade.add_color_stop(0.8, "{color.deep}18")
-  shade.add_color_stop(1.0 - 1.5 * seam, "{color.deep}55")
-  shade.add_color_stop(1.0, color.deep)
-  pen.fill_style = shade
-  fill_circle(pen, 1.0)
+  fill_fading(pen, Point {}, 1.0, [
+    (0.5, "{color.deep}00"),
+    (0.8, "{color.deep}18"),
+    (1.0 - 1.5 * seam, "{color.deep}55"),
+    (1.0, "{color.deep}ff"),
+  ])
 }

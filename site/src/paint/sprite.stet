@@ -83,6 +83,14 @@ pub fn fill_circle(pen: Pen, radius: F64, at: Point = Point {}) {
   pen.fill()
 }
 
+// Fills a circle with colors that each apply at a share of the way from its center to its edge.
+pub fn fill_fading(pen: Pen, at: Point, radius: F64, stops: [(F64, Text)]) {
+  fade = pen.create_radial_gradient(at.x, at.y, 0, at.x, at.y, radius)
+  for (share, color) in stops { fade.add_color_stop(share, color) }
+  pen.fill_style = fade
+  fill_circle(pen, radius, at: at)
+}
+
 // Lays a color over whatever has been painted so far.
 pub fn tint(pen: Pen, color: Str) {
   pen.save()

@@ -18,6 +18,7 @@ pub view Outcome(grade: Grade) {
         "Open the pattern book"
       </button>
     }
+    <button on.click={screens.show(:paperweight)}>"See it in the paperweight"</button>
     <button class="ghost" on.click={workshop.start_over()}>"Make it again"</button>
   </section>
 }

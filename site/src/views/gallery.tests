@@ -1,0 +1,67 @@
+import test_tabs { BrowserTab, css, role, wait }
+import ../helpers { open_page, play, glass_at }
+
+with test_tabs
+
+// A tab with no animation, where the paperweight starts at rest.
+fn open_still() -> BrowserTab {
+  tab = open_page()
+  tab.set_reduced_motion(true)
+  tab.reload()
+  tab
+}
+
+// From straight above, the ball's center is a little over the canvas's.
+fn glass_in_middle(tab: BrowserTab) -> Text {
+  for _ in 0..5 { tab.press_in(css(".showcase"), "down") }
+  glass_at(tab, "#paperweight", 0.0, 0.089)
+}
+
+// A row of pixels across the paperweight, which changes if it moves.
+fn fingerprint(tab: BrowserTab) -> List<Int> {
+  List.filled_by(12, at => tab.color_at(css("#paperweight"), 150.0 + 30.0 * F64(at), 400.0).g)
+}
+
+test "the paperweight is empty until a rod is finished" {
+  tab = open_still()
+  play(tab, ["Dip in white", "Paperweight"])
+  expect tab.is_visible("It's empty for now. Every rod that you finish is sliced and set in it.")
+  expect glass_in_middle(tab) == "blue"
+  play(tab, ["Go to the bench", "Dip in blue", "See it in the paperweight"])
+  expect tab.is_visible("It holds slices of 1 rod.") and glass_in_middle(tab) == "red"
+}
+
+test "each finished rod is kept once, with the newest in the middle" {
+  tab = open_still()
+  play(tab, ["Dip in white", "Dip in blue", "Make it again", "Dip in white", "Dip in blue"])
+  play(tab, ["Next flower", "Dip in white", "Dip in violet", "Pinch to 5 points"])
+  tab.reload()
+  tab.click("Paperweight")
+  expect tab.is_visible(role(:img, "A paperweight of 2 different rods"))
+  expect glass_in_middle(tab) == "yellow"
+}
+
+test "it turns by itself until it's held still" {
+  tab = open_page()
+  play(tab, ["Dip in white", "Dip in blue", "Paperweight"])
+  turning = fingerprint(tab)
+  wait(1s)
+  tab.click("Hold still")
+  still = fingerprint(tab)
+  wait(1s)
+  expect still != turning and fingerprint(tab) == still
+}
+
+test "a drag turns it, and a drag that's interrupted lets go" {
+  tab = open_page()
+  play(tab, ["Dip in white", "Dip in blue", "Paperweight"])
+  before = fingerprint(tab)
+  tab.finger_down(css(".showcase"), 300.0, 400.0)
+  tab.finger_move(css(".showcase"), 350.0, 400.0)
+  held = fingerprint(tab)
+  wait(1s)
+  expect held != before and fingerprint(tab) == held
+  tab.cancel_touch()
+  wait(1s)
+  expect fingerprint(tab) != held
+}

@@ -1,0 +1,91 @@
+// The paperweight on its table. It turns slowly by itself, and follows a drag or the arrow keys.
+import browser
+import icons { Icon }
+import extra/gestures
+import ../motion
+import ../paint/dome { Pose }
+import ../paint/paperweight { Paperweight }
+import ../paint/point { Point }
+import ../paint/seating { Pattern }
+import ../paint/sprite
+import ../rules/glass { Color }
+import ../rules/rod { Rod }
+
+const radians_a_second = 0.16
+const key_step = 0.15
+
+var pose = Pose {}
+var is_turning = not motion.is_reduced()
+
+pub view Showcase(rods: [Rod], pattern: Pattern, ground: Color) {
+  var pointers = gestures.Pointers.new()
+
+  task turn {
+    run while @is_turning and @pointers.count() == 0
+
+    var last_frame = await Window.next_frame()
+    loop {
+      now = await Window.next_frame()
+
+      // A hidden tab gets no frames, so a long gap counts as a short one.
+      @pose = @pose.dragged(Point { x: -radians_a_second * min(now - last_frame, 250.0) / 1000.0 })
+      last_frame = now
+    }
+  }
+
+  fn drag(event: PointerEvent) {
+    moved = @pointers.move(event) else return
+    @pose = @pose.dragged(Point { x: moved.dx, y: moved.dy } * (3.0 / event.width))
+  }
+
+  <div
+    class="showcase"
+    tabindex="0"
+    role="img"
+    aria-label="A paperweight of {rods.size.with_noun("rod", "different rods")}"
+    on.pointerdown={@pointers.press(event)}
+    on.pointermove={drag(event)}
+    on.pointerup={@pointers.lift(event)}
+    on.pointercancel={@pointers.cancel(event)}
+    on.keydown={nudge(event)}
+  >
+    <canvas
+      id="paperweight"
+      key={(rods.list(), pattern, ground)}
+      width="1200"
+      height="1200"
+      on.mount={await follow_pose(element, Paperweight(rods, pattern, ground))}
+    ></canvas>
+  </div>
+  <div class="controls">
+    <small>"Drag it to turn and tilt it."</small>
+    <button class="ghost small" on.click={@is_turning = not @is_turning}>
+      if @is_turning {
+        <Icon name={icons.pause}/>"Hold still"
+      } else {
+        <Icon name={icons.play}/>"Keep turning"
+      }
+    </button>
+  </div>
+}
+
+fn nudge(key: KeyEvent) {
+  by = match key.key {
+    "ArrowLeft" => Point { x: -key_step }
+    "ArrowRight" => Point { x: key_step }
+    "ArrowUp" => Point { y: -key_step }
+    "ArrowDown" => Point { y: key_step }
+    else => return
+  }
+
+  key.prevent_default()
+  @pose = @pose.dragged(by)
+}
+
+fn follow_pose(canvas: HTMLCanvasElement, weight: Paperweight) {
+  loop {
+    painted = @pose
+    sprite.show(canvas, pen => weight.paint(pen, painted))
+    await until @pose != painted
+  }
+}
