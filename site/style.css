@@ -10,6 +10,9 @@
   --radius: 10px;
 }
 
+/* Borders and buttons are translucent, so that they take on the glow behind them. */
+.page { --border: #ffffff1c; --secondary: #ffffff14; --muted: #ffffff14 }
+
 body {
   min-height: 100dvh;
   background:
@@ -41,6 +44,25 @@ h1 { margin: 0; font-size: 1.35rem; font-style: italic }
 
 [role="tablist"] { align-self: end; border: 0; box-shadow: none }
 [role="tabpanel"] { padding: 0 }
+
+fieldset { min-width: 0; margin: 0; padding: 0; border: 0 }
+
+legend {
+  margin-bottom: 6px;
+  padding: 0;
+  font: 1.15rem var(--font-heading);
+}
+
+legend small {
+  margin-inline-start: 0.6em;
+  font: 0.8rem var(--font-sans);
+  color: var(--muted-foreground);
+}
+
+.pot {
+  border-radius: 50%;
+  background-image: radial-gradient(circle at 34% 26%, #fffc 0 5%, #fff3 16%, #0000 48%, #0006);
+}
 
 .hinted { outline: 2px dashed #ffe08a; outline-offset: 1px }
 

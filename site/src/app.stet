@@ -1,5 +1,6 @@
 import widgets/shortcuts
 import widgets/tabs
+import widgets/tooltips
 import ./screens { Screen }
 import ./views/gallery { Gallery }
 import ./views/pattern_book { PatternBook }
@@ -46,5 +47,6 @@ view Page() {
         }
       </tabs.Panel>
     </main>
+    <tooltips.Tooltips/>
   </div>
 }

@@ -1,17 +1,30 @@
 // What the browser keeps between visits.
 import storage
+import ./paint/design { Design }
+import ./paint/seating { Pattern }
 import ./rules/bench { Bench }
+import ./rules/glass { Color }
 import ./rules/scores { Scores }
 import ./rules/tray { Tray }
 
 live score_slot = storage.slot("scores", Scores {})
 live tray_slot = storage.slot("tray", Tray {})
+live design_slot = storage.slot("design", Design {})
 
 pub live scores = @score_slot.value
 pub live tray = @tray_slot.value
+pub live design = @design_slot.value
 
 pub fn record_match(bench: Bench) {
   level = bench.level else return
   @score_slot.change(it => it.record(bench))
   @tray_slot.change(it => it.keep(level.name, bench.rack))
 }
+
+pub fn set_cane(place: Size, is_set: Bool) { @tray_slot.change(it => it.set(place, is_set)) }
+
+pub fn set_pattern(pattern: Pattern) { @design_slot.change(it => it.pattern = pattern) }
+
+pub fn set_ground(color: Color) { @design_slot.change(it => it.ground = color) }
+
+pub fn rearrange() { @design_slot.change(it => it.shift += 1) }

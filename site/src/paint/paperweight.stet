@@ -3,10 +3,11 @@ import browser
 import math { tau }
 import ../rules/glass { Color }
 import ../rules/rod { Rod }
+import ./design { Design }
 import ./dome { Pose }
 import ./globe
 import ./point { Point }
-import ./seating { Pattern, Seat }
+import ./seating { Seat }
 import ./section
 import ./sprite { Pen, Sprite, tint }
 
@@ -17,23 +18,31 @@ const ball_center = Point { y: -0.08 }
 // How far the rods stand out of the cushion.
 const stub_height = 0.08
 
-// The cut end of a rod, and the same in shade, which is stacked up to make its side.
+// The cut end of a rod, and its shape in shade, which is stacked up to make its side.
 data Stub { face: Sprite, side: Sprite }
 
 pub type Paperweight { stubs: List<Stub>, seats: List<Seat>, ground: Color }
 
-pub fn Paperweight.new(rods: [Rod], pattern: Pattern, ground: Color) -> Paperweight {
-  Paperweight { stubs: rods.map(stub_of), seats: seating.seats(pattern, rods.size), ground }
+pub fn Paperweight.new(rods: [Rod], design: Design) -> Paperweight {
+  seats = seating.seats(design.pattern, rods.size)
+  Paperweight { stubs: rods.map(stub_of), seats, ground: design.ground }
 }
 
 fn stub_of(rod: Rod) -> Stub {
   face = section.picture(rod, 130.0)
   side = Sprite.painted(60.0, pen => {
     face.stamp(pen)
-    tint(pen, "rgb(15 5 25 / 0.5)")
+    tint(pen, outside_of(rod).deep)
   })
 
   Stub { face, side }
+}
+
+fn outside_of(rod: Rod) -> Color {
+  match rod {
+    :plain(color) | :coated(_, color) => color
+    :pinched(inner, _) | :bundled(inner, _, _) => outside_of(inner)
+  }
 }
 
 pub fn Paperweight.paint(self, pen: Pen, pose: Pose) {

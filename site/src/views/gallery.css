@@ -2,6 +2,18 @@
 .table { position: sticky; top: 0; display: grid; justify-items: center }
 aside { display: grid; gap: 18px; padding-top: 8px }
 
+.segmented, .actions { display: flex; width: 100% }
+.segmented button, .actions button { flex: 1 }
+.actions { gap: 8px }
+
+.grounds { display: flex; justify-content: space-between; padding: 4px }
+.pot { width: 34px; height: 34px; cursor: pointer }
+.pot[aria-pressed="true"] { box-shadow: 0 0 0 2px #1c1620, 0 0 0 4px var(--ember) }
+
+.tray { display: grid; grid-template-columns: repeat(auto-fill, minmax(56px, 1fr)); gap: 4px }
+.tray button { padding: 2px; border-radius: 50%; cursor: pointer; transition: scale 0.15s, opacity 0.15s }
+.tray [aria-pressed="false"] { opacity: 0.3; scale: 0.75 }
+
 @media (width < 900px) {
   .gallery { grid-template-columns: 1fr }
   .table { position: static }

@@ -65,3 +65,55 @@ test "a drag turns it, and a drag that's interrupted lets go" {
   wait(1s)
   expect fingerprint(tab) != held
 }
+
+fn open_with_two_rods() -> BrowserTab {
+  tab = open_still()
+  play(tab, ["Dip in white", "Dip in blue", "Next flower"])
+  play(tab, ["Dip in white", "Dip in violet", "Pinch to 5 points", "Paperweight"])
+  tab
+}
+
+test "rods can be taken out and put back, and the choice is kept" {
+  tab = open_with_two_rods()
+  tab.click("Periwinkle")
+  expect tab.is_visible("It holds slices of 1 rod.") and glass_in_middle(tab) == "red"
+  expect tab.is_disabled("Rearrange")
+  play(tab, ["Bullseye", "Green ground"])
+  tab.reload()
+  tab.click("Paperweight")
+  expect tab.is_visible("Pick some of your rods to set in it.") and glass_in_middle(tab) == "green"
+  tab.click("Periwinkle")
+  expect glass_in_middle(tab) == "yellow"
+}
+
+test "Rearrange brings each rod to the middle in turn" {
+  tab = open_with_two_rods()
+  tab.click("Rearrange")
+  expect glass_in_middle(tab) == "red"
+  tab.click("Rearrange")
+  expect glass_in_middle(tab) == "yellow"
+}
+
+test "each pattern looks different" {
+  tab = open_with_two_rods()
+  var looks = Set<List<Int>>()
+  for pattern in ["Circlets", "Close pack", "Rings"] {
+    tab.click(pattern)
+    expect tab.texts(css(".segmented [aria-pressed=true]")) == [pattern]
+    looks.add(fingerprint(tab))
+  }
+
+  expect looks.size == 3
+}
+
+test "a picture of it can be saved" {
+  tab = open_with_two_rods()
+  tab.click("Save a picture")
+
+  // The browser encodes the picture in real time, which one long wait on the test's clock would
+  // skip.
+  while tab.downloads().is_empty() { wait(10ms) }
+  expect tab.downloads().size == 1
+  file = tab.downloads()[0]
+  expect file.name == "paperweight.png" and file.body[1..4] == "PNG".bytes
+}

@@ -1,6 +1,7 @@
 .showcase {
   width: min(100%, max(320px, 100dvh - 130px));
   border-radius: 24px;
+  outline-offset: -6px;
   cursor: grab;
   touch-action: pan-y;
   user-select: none;

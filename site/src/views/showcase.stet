@@ -3,12 +3,11 @@ import browser
 import icons { Icon }
 import extra/gestures
 import ../motion
+import ../paint/design { Design }
 import ../paint/dome { Pose }
 import ../paint/paperweight { Paperweight }
 import ../paint/point { Point }
-import ../paint/seating { Pattern }
-import ../paint/sprite
-import ../rules/glass { Color }
+import ../paint/sprite { Sprite }
 import ../rules/rod { Rod }
 
 const radians_a_second = 0.16
@@ -17,7 +16,7 @@ const key_step = 0.15
 var pose = Pose {}
 var is_turning = not motion.is_reduced()
 
-pub view Showcase(rods: [Rod], pattern: Pattern, ground: Color) {
+pub view Showcase(rods: [Rod], design: Design) {
   var pointers = gestures.Pointers.new()
 
   task turn {
@@ -51,10 +50,10 @@ pub view Showcase(rods: [Rod], pattern: Pattern, ground: Color) {
   >
     <canvas
       id="paperweight"
-      key={(rods.list(), pattern, ground)}
+      key={(rods.list(), design)}
       width="1200"
       height="1200"
-      on.mount={await follow_pose(element, Paperweight(rods, pattern, ground))}
+      on.mount={await follow_pose(element, Paperweight(rods, design))}
     ></canvas>
   </div>
   <div class="controls">
@@ -87,5 +86,18 @@ fn follow_pose(canvas: HTMLCanvasElement, weight: Paperweight) {
     painted = @pose
     sprite.show(canvas, pen => weight.paint(pen, painted))
     await until @pose != painted
+  }
+}
+
+// Offers a picture of the paperweight as it stands.
+pub fn download(rods: [Rod], design: Design) {
+  weight = Paperweight(rods, design)
+  picture = Sprite.painted(798.0, pen => {
+    sprite.fill_fading(pen, Point {}, 1.5, [(0.3, "#33263a"), (1.0, "#120e12")])
+    weight.paint(pen, @pose)
+  })
+
+  if await picture.canvas.blob("image/png") is some(png) {
+    Files.download(File([png], "paperweight.png", type: "image/png"))
   }
 }

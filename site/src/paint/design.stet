@@ -1,0 +1,17 @@
+// The choices that make a paperweight the player's own.
+import json { Json }
+import ../rules/glass { Color }
+import ../rules/rod { Rod }
+import ./seating { Pattern, most_rods }
+
+// `shift` moves every rod that many places toward the middle.
+pub data Design { pattern: Pattern = :rings, ground: Color = :blue, shift: Size = 0 }
+pub Design is Json
+
+// As many of the rods as there's room for, with the one for the middle first.
+pub fn Design.arrange(self, rods: [Rod]) -> List<Rod> {
+  claim result.size == min(rods.size, most_rods)
+
+  count = min(rods.size, most_rods)
+  List.filled_by(count, at => rods[(at + @shift) % count])
+}
