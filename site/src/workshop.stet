@@ -1,17 +1,17 @@
 // What's on the bench, and what the player is in the middle of.
 import ./motion
 import ./rules/bench { Bench }
-import ./rules/book
+import ./rules/job as jobs { Job }
 import ./rules/rack { Move }
 import ./rules/rod { Count }
 import ./saved
 import ./screens
 
-pub var level_number = saved.scores.first_unmatched(book.levels) else 0
-pub var bench = Bench.for_level(book.levels[@level_number])
+pub var job = jobs.first(saved.scores)
+pub var bench = @job.fresh_bench()
 
 // Unfinished rods wait here while the player is at another level.
-var set_aside = Map<Size, Bench>()
+var set_aside = Map<Job, Bench>()
 
 // A bundle takes two presses. This is its number of petals while it waits for a heart.
 pub var cut: Count? = none
@@ -24,10 +24,10 @@ pub var remark = ""
 
 pub live hinted_move: Move? = if @bench.hint() is some(:make(move)) { move } else { none }
 
-pub fn open(number: Size) {
-  if not @bench.is_matched() { @set_aside[@level_number] = @bench }
-  @level_number = number
-  @bench = @set_aside.swap_remove(number) else Bench.for_level(book.levels[number])
+pub fn open(chosen: Job) {
+  if not @bench.is_matched() { @set_aside[@job] = @bench }
+  @job = chosen
+  @bench = @set_aside.swap_remove(chosen) else chosen.fresh_bench()
   tidy_up()
   screens.show(:bench)
 }

@@ -126,7 +126,7 @@ pub const levels: List<Level> = [
     all_tools,
     :yellow,
     [
-      :dip(:red), :pinch(4), :dip(:white), :bundle(8, 1), :dip(:blue), :pinch(8), :dip(:aqua),
+      :dip(:red), :dip(:white), :pinch(6), :dip(:blue), :bundle(8, 2), :dip(:aqua), :dip(:white),
       :bundle(8, 6), :dip(:pink), :pinch(8), :dip(:violet),
     ],
   ),

@@ -1,23 +1,17 @@
 // What takes the place of the tools once the target is matched.
-import ../rules/book
 import ../rules/level { Grade }
+import ../saved
 import ../screens
 import ../workshop
 
 pub view Outcome(grade: Grade) {
-  live next = workshop.level_number + 1
-
   <section aria-label="Result">
     <Stars count={grade.stars}/>
     <h3>{grade.praise}</h3>
     <p>"You made it in {workshop.bench.spent} moves. {advice(grade)}"</p>
-    if @next < book.levels.size {
-      <button class="primary" autofocus on.click={workshop.open(@next)}>"Next flower"</button>
-    } else {
-      <button class="primary" autofocus on.click={screens.show(:book)}>
-        "Open the pattern book"
-      </button>
-    }
+    <button class="primary" autofocus on.click={workshop.open(workshop.job.next(saved.scores))}>
+      "Next flower"
+    </button>
     <button on.click={screens.show(:paperweight)}>"See it in the paperweight"</button>
     <button class="ghost" on.click={workshop.start_over()}>"Make it again"</button>
   </section>

@@ -1,6 +1,8 @@
 // Every target, with the player's best result on each.
 import ../rules/book
+import ../rules/job
 import ../rules/level { Level }
+import ../rules/wildflower
 import ../saved
 import ../workshop
 import ./outcome { Stars }
@@ -9,6 +11,7 @@ import ./pictures { Slice }
 pub view PatternBook() {
   live matched = book.levels.count(level => saved.scores.grade(level) is not none)
   live stars = book.levels.sum(level => saved.scores.stars(level))
+  live wild = job.wildflowers_matched(saved.scores)
 
   <hgroup>
     <p class="eyebrow">
@@ -21,8 +24,9 @@ pub view PatternBook() {
   </hgroup>
   <ul>
     for number, level in book.levels key number {
-      <li><Pattern level={level} on.click={workshop.open(number)}/></li>
+      <li><Pattern level={level} on.click={workshop.open(:pattern(number))}/></li>
     }
+    <li><Pattern level={wildflower.level(@wild)} on.click={workshop.open(:wild(@wild))}/></li>
   </ul>
 }
 

@@ -15,7 +15,7 @@ test "the book shows the best attempt at each flower, even after a reload" {
   tab.click("Pattern book")
   expect tab.is_visible("2 of 16 matched · 5 of 48 stars")
   expect scores(tab) == ["Best 3 · 4 to beat", "Best 3 · 5 to beat", "5 to beat"]
-  expect [0, 1, 2, 3].map(stars => tab.count(role(:img, "{stars} of 3 stars"))) == [14, 0, 1, 1]
+  expect [0, 1, 2, 3].map(stars => tab.count(role(:img, "{stars} of 3 stars"))) == [15, 0, 1, 1]
   expect glass_at(tab, "main li:nth-child(3) canvas", 0.0, 0.1) == "yellow"
 }
 
@@ -55,4 +55,30 @@ test "scores that can't be read don't stop the game" {
   play(tab, ["Dip in white", "Dip in blue"])
   tab.click("Pattern book")
   expect tab.is_visible("1 of 16 matched · 3 of 48 stars")
+}
+
+// Buys a hint and presses what it points to, until the target is matched.
+fn follow_hints(tab: BrowserTab) {
+  while not tab.is_visible("It's a match!") {
+    tab.click("Hint")
+    tab.click(css(".tool.hinted"))
+    if tab.count(css("#rack .hinted")) == 1 { tab.click(css("#rack .hinted")) }
+  }
+
+  play(tab, [])
+}
+
+test "wildflowers come after the last pattern, one after another" {
+  set_time_limit(120s)
+  tab = open_page()
+  open_flower(tab, "Millefiori")
+  follow_hints(tab)
+  expect counts(tab) == ["22", "14"]
+  tab.click("Next flower")
+  expect tab.texts(css("h2")) == ["Wildflower 1"]
+  follow_hints(tab)
+  open_flower(tab, "Wildflower 2")
+  expect tab.texts(css("h2")) == ["Wildflower 2"] and counts(tab) == ["0", "8"]
+  tab.click("Paperweight")
+  expect tab.is_visible("It holds slices of 2 rods.") and tab.is_visible("Wildflower 1")
 }

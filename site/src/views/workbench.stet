@@ -42,7 +42,12 @@ pub view Workbench() {
 view Heading(level: Level) {
   <header>
     <hgroup>
-      <p class="eyebrow">"Flower {workshop.level_number + 1} of {book.levels.size}"</p>
+      <p class="eyebrow">
+        match workshop.job {
+          :pattern(number) => "Flower {number + 1} of {book.levels.size}"
+          :wild(_) => "Beyond the book"
+        }
+      </p>
       <h2>{level.name}</h2>
       <p>{level.note}</p>
     </hgroup>

@@ -1,0 +1,34 @@
+// The things that there are to work on.
+import ./bench { Bench }
+import ./book
+import ./scores { Scores }
+import ./wildflower
+
+pub type Job = pattern(number: Size) | wild(number: Size)
+
+pub fn Job.fresh_bench(self) -> Bench {
+  match self {
+    :pattern(number) => Bench.for_level(book.levels[number])
+    :wild(number) => Bench.for_level(wildflower.level(number))
+  }
+}
+
+// The first flower that hasn't been matched.
+pub fn first(scores: Scores) -> Job {
+  :pattern(scores.first_unmatched(book.levels) else return next_wild(scores))
+}
+
+// The book is followed page by page, and the wildflowers come after it.
+pub fn Job.next(self, scores: Scores) -> Job {
+  if self is :pattern(number) and number + 1 < book.levels.size { return :pattern(number + 1) }
+  next_wild(scores)
+}
+
+pub fn next_wild(scores: Scores) -> Job { :wild(wildflowers_matched(scores)) }
+
+// Wildflowers are offered one at a time, so they're matched in order.
+pub fn wildflowers_matched(scores: Scores) -> Size {
+  var count: Size = 0
+  while scores.best.has(wildflower.name(count)) { count += 1 }
+  count
+}
