@@ -64,6 +64,8 @@ legend small {
   background-image: radial-gradient(circle at 34% 26%, #fffc 0 5%, #fff3 16%, #0000 48%, #0006);
 }
 
+.pot[aria-pressed="true"] { box-shadow: 0 0 0 2px #1c1620, 0 0 0 4px var(--ember) }
+
 .hinted { outline: 2px dashed #ffe08a; outline-offset: 1px }
 
 .eyebrow {

@@ -4,6 +4,7 @@ import ./paint/design { Design }
 import ./paint/seating { Pattern }
 import ./rules/bench { Bench }
 import ./rules/glass { Color }
+import ./rules/rack { Rack }
 import ./rules/scores { Scores }
 import ./rules/tray { Tray }
 
@@ -20,6 +21,8 @@ pub fn record_match(bench: Bench) {
   @score_slot.change(it => it.record(bench))
   @tray_slot.change(it => it.keep(level.name, bench.rack))
 }
+
+pub fn keep_own(rack: Rack) { @tray_slot.change(it => it.keep_own(rack)) }
 
 pub fn set_cane(place: Size, is_set: Bool) { @tray_slot.change(it => it.set(place, is_set)) }
 

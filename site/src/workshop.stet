@@ -1,6 +1,7 @@
 // What's on the bench, and what the player is in the middle of.
 import ./motion
 import ./rules/bench { Bench }
+import ./rules/glass { Color }
 import ./rules/job as jobs { Job }
 import ./rules/rack { Move }
 import ./rules/rod { Count }
@@ -23,6 +24,7 @@ pub var tried_heart: Size? = none
 pub var remark = ""
 
 pub live hinted_move: Move? = if @bench.hint() is some(:make(move)) { move } else { none }
+pub live can_keep = @job == :free and @bench.rack.steps() > 0 and @cut is none
 
 pub fn open(chosen: Job) {
   if not @bench.is_matched() { @set_aside[@job] = @bench }
@@ -77,7 +79,8 @@ pub fn undo() {
   if not @bench.can_undo() { return }
   @bench.undo()
   tidy_up()
-  @remark = "Back to rod {@bench.rack.steps() + 1}. The move still counts."
+  @remark = "Back to rod {@bench.rack.steps() + 1}."
+  if @job != :free { @remark.add(" The move still counts.") }
 }
 
 pub fn buy_hint() {
@@ -88,6 +91,16 @@ pub fn buy_hint() {
 pub fn start_over() {
   @bench.start_over()
   tidy_up()
+}
+
+pub fn choose_core(color: Color) {
+  if @job == :free and @bench.rack.steps() == 0 { @bench = Bench.free(color) }
+}
+
+pub fn keep() {
+  if not @can_keep { return }
+  saved.keep_own(@bench.rack)
+  @remark = "Sliced, and set in your paperweight. There's plenty left to work further."
 }
 
 fn tidy_up() {

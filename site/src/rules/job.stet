@@ -4,12 +4,13 @@ import ./book
 import ./scores { Scores }
 import ./wildflower
 
-pub type Job = pattern(number: Size) | wild(number: Size)
+pub type Job = pattern(number: Size) | wild(number: Size) | free
 
 pub fn Job.fresh_bench(self) -> Bench {
   match self {
     :pattern(number) => Bench.for_level(book.levels[number])
     :wild(number) => Bench.for_level(wildflower.level(number))
+    :free => Bench.free(:yellow)
   }
 }
 

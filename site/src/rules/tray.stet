@@ -29,6 +29,12 @@ pub fn Tray.keep(edit self, name: Str, rack: Rack) {
   }
 }
 
+// Rods from the free bench are numbered in the order that they're kept.
+pub fn Tray.keep_own(edit self, rack: Rack) {
+  title = "My flower"
+  @keep("{title} {@canes.count(cane => cane.name.starts_with(title)) + 1}", rack)
+}
+
 pub fn Tray.set(edit self, place: Size, is_set: Bool) {
   if edit @canes.get(place) is some(cane) { cane.is_set = is_set }
 }

@@ -7,8 +7,7 @@ aside { display: grid; gap: 18px; padding-top: 8px }
 .actions { gap: 8px }
 
 .grounds { display: flex; justify-content: space-between; padding: 4px }
-.pot { width: 34px; height: 34px; cursor: pointer }
-.pot[aria-pressed="true"] { box-shadow: 0 0 0 2px #1c1620, 0 0 0 4px var(--ember) }
+.pot { width: 34px; height: 34px }
 
 .tray { display: grid; grid-template-columns: repeat(auto-fill, minmax(56px, 1fr)); gap: 4px }
 .tray button { padding: 2px; border-radius: 50%; cursor: pointer; transition: scale 0.15s, opacity 0.15s }

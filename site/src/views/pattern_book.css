@@ -27,3 +27,16 @@ li { display: grid; margin: 0 }
 .pattern:hover :global(canvas) { rotate: 20deg }
 strong { margin-top: 2px; font: 1.1rem var(--font-heading) }
 small { color: var(--muted-foreground) }
+
+.blank {
+  display: grid;
+  place-items: center;
+  width: 104px;
+  height: 104px;
+  margin: 6px;
+  border: 2px dashed var(--ember);
+  border-radius: 50%;
+  color: var(--ember);
+}
+
+.blank :global(svg) { width: 40px; height: 40px }

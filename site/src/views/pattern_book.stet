@@ -1,4 +1,5 @@
 // Every target, with the player's best result on each.
+import icons { Icon }
 import ../rules/book
 import ../rules/job
 import ../rules/level { Level }
@@ -27,6 +28,13 @@ pub view PatternBook() {
       <li><Pattern level={level} on.click={workshop.open(:pattern(number))}/></li>
     }
     <li><Pattern level={wildflower.level(@wild)} on.click={workshop.open(:wild(@wild))}/></li>
+    <li>
+      <button class="plain pattern" on.click={workshop.open(:free)}>
+        <span class="blank"><Icon name={icons.flame}/></span>
+        <strong>"Free bench"</strong>
+        <small>"Every tool, and a flower of your own"</small>
+      </button>
+    </li>
   </ul>
 }
 

@@ -10,6 +10,7 @@
 
 header { grid-area: heading }
 
+.keep { grid-area: counts; align-self: center }
 .counts { grid-area: counts; display: flex; align-self: center; margin: 0; text-align: center }
 .counts div { flex: 1 }
 .counts div + div { border-inline-start: 1px solid var(--border) }
@@ -28,7 +29,8 @@ figure {
 figcaption { margin: 0; text-align: center; font: italic 1.05rem var(--font-heading) }
 
 /* Until the target is enlarged, only its plus button shows, in the corner that the slice leaves. */
-.target :global(:has(> button)) { flex-direction: row-reverse; inset: auto 0 0 auto }
+.target :global(.zoomable-frame) { border-radius: 50% }
+.target :global(:has(> button):not(.controls)) { flex-direction: row-reverse; inset: auto 0 0 auto }
 .target :global(button:is(:disabled, [aria-disabled="true"])) { visibility: hidden }
 
 .rack { grid-area: rack; display: grid; gap: 6px; align-content: start }

@@ -4,12 +4,15 @@ import extra/zoomable { Zoomable }
 import ../motion
 import ../rules/book
 import ../rules/level { Level }
+import ../saved
 import ../workshop
 import ./commentary
+import ./free_bench { FreeHeading, KeepButton }
 import ./in_hand { InHand }
 import ./outcome { Outcome }
 import ./pictures { Slice }
 import ./samples { Samples }
+import ./showcase { Showcase }
 import ./tools { Tools }
 
 pub view Workbench() {
@@ -17,6 +20,12 @@ pub view Workbench() {
     if workshop.bench.level is some(level) {
       <Heading level={level}/>
       <Target key={level.name} level={level}/>
+    } else {
+      <header><FreeHeading/></header>
+      <div class="keep"><KeepButton/></div>
+      <figure class="target">
+        <Showcase rods={saved.design.arrange(saved.tray.set_rods())} design={saved.design}/>
+      </figure>
     }
     <figure class="in-hand">
       <InHand final_turn={workshop.bench.level.map(level => turn_of(level)) else 0.0}/>
@@ -43,9 +52,10 @@ view Heading(level: Level) {
   <header>
     <hgroup>
       <p class="eyebrow">
-        match workshop.job {
-          :pattern(number) => "Flower {number + 1} of {book.levels.size}"
-          :wild(_) => "Beyond the book"
+        if workshop.job is :pattern(number) {
+          "Flower {number + 1} of {book.levels.size}"
+        } else {
+          "Beyond the book"
         }
       </p>
       <h2>{level.name}</h2>
@@ -102,10 +112,12 @@ view Corrections() {
       <Icon name={icons.rotate_ccw}/>
       "Start over"
     </button>
-    <button disabled={not workshop.bench.can_buy_hint()} on.click={workshop.buy_hint()}>
-      <Icon name={icons.lightbulb}/>
-      "Hint"
-    </button>
-    <small>"A hint costs a move, and Undo doesn't give one back."</small>
+    if workshop.bench.level is not none {
+      <button disabled={not workshop.bench.can_buy_hint()} on.click={workshop.buy_hint()}>
+        <Icon name={icons.lightbulb}/>
+        "Hint"
+      </button>
+      <small>"A hint costs a move, and Undo doesn't give one back."</small>
+    }
   </div>
 }

@@ -1,0 +1,35 @@
+import test_tabs { css, role }
+import ../helpers { in_hand, open_flower, open_page, play, status }
+
+with test_tabs
+
+const keep = "Set it in the paperweight"
+
+test "the free bench has every tool and any core, and nothing to count" {
+  tab = open_page()
+  open_flower(tab, "Free bench")
+  expect tab.count(css(".tool")) == 18 and tab.count(css(".counts")) == 0
+  play(tab, ["Start from green", "Pinch to 12 points"])
+  expect in_hand(tab) == "Your rod: green rod, pinched to 12 points"
+  expect tab.is_disabled("Start from red")
+  tab.click("Undo")
+  expect status(tab) == "Back to rod 1." and tab.is_enabled("Start from red")
+}
+
+test "a rod of one's own is kept once, and can be worked further" {
+  tab = open_page()
+  tab.set_reduced_motion(true)
+  tab.reload()
+  open_flower(tab, "Free bench")
+  expect tab.is_disabled(keep)
+  tab.click("Dip in red")
+  tab.double_click(keep)
+  expect tab.is_visible(role(:img, "A paperweight of 1 rod"))
+  expect tab.is_disabled("It's with your finished rods")
+  tab.click("Bundle 5 copies")
+  expect tab.is_disabled(css(".keep button"))
+  play(tab, ["Around rod 1", keep, "Paperweight"])
+  expect tab.is_visible("My flower 1") and tab.is_visible("My flower 2")
+  tab.click("Pattern book")
+  expect tab.is_visible("0 of 16 matched · 0 of 48 stars")
+}
