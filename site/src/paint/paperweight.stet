@@ -32,17 +32,10 @@ fn stub_of(rod: Rod) -> Stub {
   face = section.picture(rod, 130.0)
   side = Sprite.painted(60.0, pen => {
     face.stamp(pen)
-    tint(pen, outside_of(rod).deep)
+    tint(pen, rod.outermost_color().deep)
   })
 
   Stub { face, side }
-}
-
-fn outside_of(rod: Rod) -> Color {
-  match rod {
-    :plain(color) | :coated(_, color) => color
-    :pinched(inner, _) | :bundled(inner, _, _) => outside_of(inner)
-  }
 }
 
 pub fn Paperweight.paint(self, pen: Pen, pose: Pose) {

@@ -9,8 +9,9 @@ import ./point { Point }
 import ./shapes { Outline }
 import ./sprite { Pen, Sprite, fill_circle, fill_fading }
 
-// A part is never painted smaller than this many pixels, so that it keeps its mix of colors.
-const least_radius = 3.0
+// A part whose radius is under this many pixels is painted as a dot. Without that, bundles of
+// bundles would need thousands of pictures that nobody could see.
+const least_radius = 2.5
 
 // No petal reaches further than this from its own center.
 const petal_size = 0.5
@@ -25,9 +26,8 @@ pub type Step =
 // `bent` is scratch space, where the petal is bent once for all its copies.
 pub data Ring { round: Sprite, bent: Sprite, petals: Count, heart: Sprite? }
 
-pub fn picture(rod: Rod, wanted_radius: F64) -> Sprite {
-  radius = max(wanted_radius, least_radius)
-  step = last_step(rod, radius)
+pub fn picture(rod: Rod, radius: F64) -> Sprite {
+  step = if radius < least_radius { :core(rod.outermost_color()) } else { last_step(rod, radius) }
   Sprite.painted(radius, pen => step.paint(pen, radius, 1.0))
 }
 

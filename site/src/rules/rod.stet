@@ -19,6 +19,13 @@ pub fn Rod.is_wrapped_in(self, color: Color) -> Bool {
   }
 }
 
+pub fn Rod.outermost_color(self) -> Color {
+  match self {
+    :plain(color) | :coated(_, color) => color
+    :pinched(inner, _) | :bundled(inner, _, _) => inner.outermost_color()
+  }
+}
+
 // Whether a coat of this color would touch glass of the same color anywhere.
 pub fn Rod.shows_outside(self, color: Color) -> Bool {
   match self {

@@ -33,3 +33,20 @@ test "a rod of one's own is kept once, and can be worked further" {
   tab.click("Pattern book")
   expect tab.is_visible("0 of 16 matched · 0 of 48 stars")
 }
+
+test "the most intricate rod that can be made is still painted" {
+  set_time_limit(120s)
+  tab = open_page()
+  tab.set_reduced_motion(true)
+  tab.reload()
+  open_flower(tab, "Free bench")
+  tab.click("Dip in red")
+  for heart in 1..=13 {
+    tab.click("Bundle 12 copies")
+    tab.click("Around rod {heart}")
+  }
+
+  tab.click(keep)
+  expect tab.count(css("#rack li")) == 15 and tab.is_disabled("Dip in red")
+  expect tab.is_visible(role(:img, "A paperweight of 1 rod"))
+}
