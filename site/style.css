@@ -27,7 +27,7 @@ hgroup { display: grid; gap: 2px }
 hgroup > * { margin: 0 }
 canvas { display: block; width: 100%; height: auto }
 
-.page { max-width: 1360px; margin-inline: auto; padding: 0 28px 20px; background: none }
+.page { max-width: 1700px; margin-inline: auto; padding: 0 28px 20px; background: none }
 
 .page > header {
   display: flex;
@@ -40,7 +40,7 @@ canvas { display: block; width: 100%; height: auto }
   border-bottom: 1px solid var(--border);
 }
 
-h1 { margin: 0; font-size: 1.35rem; font-style: italic }
+h1 { display: flex; gap: 10px; align-items: center; margin: 0; font-size: 1.35rem; font-style: italic }
 
 [role="tablist"] { align-self: end; border: 0; box-shadow: none }
 [role="tabpanel"] { padding: 0 }

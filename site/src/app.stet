@@ -25,9 +25,9 @@ view Page() {
     }
   }
 
-  <div class="page dark" on.keydown={hear(event)}>
+  <div class="page" on.keydown={hear(event)}>
     <header>
-      <h1>"Flowers in the Rod"</h1>
+      <h1><img src="/icon.svg" alt="" width="26" height="26"/>"Flowers in the Rod"</h1>
       <tabs.Tabs
         id="screens"
         aria-label="Screens"

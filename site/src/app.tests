@@ -118,3 +118,45 @@ test "a hint costs one move, and leads back from a slip to the next right move" 
   tab.click("Hint")
   expect status(tab) == "Hint: dip it in green." and tab.texts(css(".hinted")) == ["Green"]
 }
+
+test "a newcomer is shown the three moves, beside the first flower only" {
+  tab = open_page()
+  expect tab.texts(css("aside li")) == ["Dip", "Pinch", "Bundle", "Repeat"]
+  open_flower(tab, "Daisy")
+  expect tab.count(css("aside li")) == 0
+}
+
+test "a bundle can be made with the keyboard alone" {
+  tab = open_page()
+  open_flower(tab, "Daisy")
+  tab.press_in("Dip in white", "enter")
+  tab.press_in("Bundle 8 copies", "enter")
+  for key in ["tab", "enter"] { tab.press(key) }
+  expect in_hand(tab) == "Your rod: yellow rod, coated white, 8 of these around (yellow rod)"
+}
+
+test "every screen fits a small phone, and a flower opens at the top" {
+  tab = open_page()
+  tab.resize(340, 640)
+  for flower in ["Free bench", "Millefiori"] {
+    open_flower(tab, flower)
+    expect tab.bounding_box(css("h1")).y >= 0.0
+    expect not tab.overflows_horizontally(css("html"))
+  }
+
+  open_flower(tab, "Bullseye")
+  play(tab, ["Dip in white", "Dip in blue"])
+  for screen in ["Bench", "Pattern book", "Paperweight"] {
+    tab.click(screen)
+    expect not tab.overflows_horizontally(css("html"))
+  }
+}
+
+test "pressing things at random never breaks the page" {
+  set_time_limit(120s)
+  tab = open_page()
+  tab.set_reduced_motion(true)
+  tab.reload()
+  open_flower(tab, each("Hydrangea", "Free bench"))
+  tab.run_random_steps(40)
+}

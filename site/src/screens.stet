@@ -8,4 +8,7 @@ pub table Screen | label: Str {
 
 pub var current = Screen.bench
 
-pub fn show(screen: Screen) { @current = screen }
+pub fn show(screen: Screen) {
+  @current = screen
+  Window.scroll("html", 0, 0)
+}

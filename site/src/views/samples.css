@@ -1,6 +1,5 @@
 ol {
   display: flex;
-  flex-wrap: wrap;
   gap: 2px;
   margin: 0;
   padding: 6px;
@@ -12,7 +11,7 @@ ol {
 }
 
 ol.choosing { border-color: var(--ember) }
-li { flex: 0 1 64px; margin: 0 }
+li { flex: 0 1 64px; min-width: 0; margin: 0 }
 
 .sample {
   display: grid;
@@ -31,5 +30,6 @@ button.sample { background: #ff9d4222; color: var(--ember); cursor: pointer }
 button.sample:hover { background: #ff9d4255 }
 
 @media (width < 900px) {
-  li { flex-basis: 46px }
+  ol { flex-wrap: wrap }
+  li { flex-basis: min(56px, 12.5% - 2px) }
 }

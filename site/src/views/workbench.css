@@ -31,6 +31,7 @@ figcaption { margin: 0; text-align: center; font: italic 1.05rem var(--font-head
 /* Until the target is enlarged, only its plus button shows, in the corner that the slice leaves. */
 .target :global(.zoomable-frame) { border-radius: 50% }
 .target :global(:has(> button):not(.controls)) { flex-direction: row-reverse; inset: auto 0 0 auto }
+.target :global(:not(.controls) > button) { background: #352c3a }
 .target :global(button:is(:disabled, [aria-disabled="true"])) { visibility: hidden }
 
 .rack { grid-area: rack; display: grid; gap: 6px; align-content: start }
@@ -58,6 +59,7 @@ aside {
   }
 
   .counts div { display: flex; gap: 8px; align-items: baseline; justify-content: center }
+  [role="status"] { min-height: 3em; font-size: 0.9rem; align-content: center }
   dd { font-size: 1.4rem }
   aside { gap: 10px; padding: 0; border: 0; background: none }
 }

@@ -11,6 +11,7 @@ import ./free_bench { FreeHeading, KeepButton }
 import ./in_hand { InHand }
 import ./outcome { Outcome }
 import ./pictures { Slice }
+import ./primer { Primer }
 import ./samples { Samples }
 import ./showcase { Showcase }
 import ./tools { Tools }
@@ -42,6 +43,7 @@ pub view Workbench() {
         <Outcome grade={grade}/>
       } else {
         <Tools/>
+        if workshop.job == :pattern(0) { <Primer/> }
         <Corrections/>
       }
     </aside>
