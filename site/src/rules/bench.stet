@@ -46,6 +46,12 @@ pub fn Bench.make(edit self, move: Move) -> Bool {
   claim if result { @spent == old @spent + 1 } else { self == old self }
   claim @level == old @level
 
+  // The move that's asked for is the one that's made, unless it's a coat that melts in.
+  claim if result {
+    @rack.moves == old @rack.moves + [move]
+      or (move is :dip(color) and @rack == old @rack and @rack.in_hand().is_wrapped_in(color))
+  }
+
   if not @allows(move) { return false }
   @rack.make(move)
   @spent += 1
@@ -101,5 +107,16 @@ pub proof fn no_match_takes_fewer_moves(bench: Bench) {
 
   if bench.level is some(level) and bench.is_matched() {
     rack.a_rod_has_one_history(bench.rack, bench.rack.steps(), level.solution, level.fewest_moves())
+  }
+}
+
+// A right answer is never refused.
+pub proof fn the_solution_always_matches(bench: Bench) {
+  claim if bench.level is some(level) and bench.rack.moves == level.solution.moves {
+    bench.is_matched()
+  }
+
+  if bench.level is some(level) and bench.rack.moves == level.solution.moves {
+    rack.moves_decide_the_rod(bench.rack, level.solution, bench.rack.steps())
   }
 }

@@ -1,6 +1,6 @@
 // A level is a target, and the tools to make it with.
 import ./glass { Color }
-import ./rack { Move, Rack }
+import ./rack { Move, Rack, follows }
 import ./rod { Count, Rod }
 
 // The pots to dip in, the star molds to pinch with, and the sizes of bundle.
@@ -59,4 +59,35 @@ pub fn Level.grade(self, moves: Int) -> Grade {
 
   if moves <= @fewest_moves() { return :flawless }
   if moves < @count_to_beat() { :beaten } else { :matched }
+}
+
+// This reads the finished rod and not its moves, so it doesn't depend on `Tools.offer` being right.
+spec fn needs_only(rod: Rod, tools: Tools) -> Bool {
+  match rod {
+    :plain(_) => true
+    :coated(inner, color) => tools.pots.has(color) and needs_only(inner, tools)
+    :pinched(inner, points) => tools.molds.has(points) and needs_only(inner, tools)
+    :bundled(petal, petals, heart) =>
+      tools.bundles.has(petals) and needs_only(petal, tools) and needs_only(heart, tools)
+  }
+}
+
+// No target shows a coat, a star or a bundle that its level has no tool for.
+pub proof fn no_target_needs_a_missing_tool(level: Level) {
+  claim needs_only(level.target(), level.tools)
+
+  no_sample_needs_a_missing_tool(level, level.solution.steps())
+}
+
+proof fn no_sample_needs_a_missing_tool(level: Level, place: Int) {
+  require 0 <= place <= level.solution.steps()
+  claim needs_only(level.solution.rods[place], level.tools)
+  decreases place
+
+  if place > 0 {
+    move = level.solution.moves[place - 1]
+    prove follows(level.solution.rods, place - 1, move)
+    no_sample_needs_a_missing_tool(level, place - 1)
+    if move is :bundle(_, heart) { no_sample_needs_a_missing_tool(level, heart) }
+  }
 }

@@ -98,3 +98,16 @@ pub proof fn a_rod_has_one_history(one: Rack, step: Int, other: Rack, other_step
 
   if step > 0 and other_step > 0 { a_rod_has_one_history(one, step - 1, other, other_step - 1) }
 }
+
+// The same moves on the same plain rod always make the same rods.
+pub proof fn moves_decide_the_rod(one: Rack, other: Rack, step: Int) {
+  require one.core == other.core and one.moves == other.moves and 0 <= step <= one.steps()
+  claim every earlier in 0..=step { one.rods[earlier] == other.rods[earlier] }
+  decreases step
+
+  if step > 0 {
+    moves_decide_the_rod(one, other, step - 1)
+    prove follows(one.rods, step - 1, one.moves[step - 1])
+    prove follows(other.rods, step - 1, other.moves[step - 1])
+  }
+}
