@@ -29,9 +29,6 @@ pub fn hint_for(rack: Rack, level: Level) -> Hint {
   var place: Size = 0
   while place < min(rack.steps(), solution.steps())
       and rack.rods[place + 1] == solution.rods[place + 1] {
-    invariant place <= min(rack.steps(), solution.steps())
-      and rack.rods[place] == solution.rods[place]
-
     place += 1
   }
 

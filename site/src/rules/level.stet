@@ -1,6 +1,6 @@
 // A level is a target, and the tools to make it with.
 import ./glass { Color }
-import ./rack { Move, Rack, follows }
+import ./rack { Move, Rack }
 import ./rod { Count, Rod }
 
 // The pots to dip in, the star molds to pinch with, and the sizes of bundle.
@@ -86,7 +86,6 @@ proof fn no_sample_needs_a_missing_tool(level: Level, place: Int) {
 
   if place > 0 {
     move = level.solution.moves[place - 1]
-    prove follows(level.solution.rods, place - 1, move)
     no_sample_needs_a_missing_tool(level, place - 1)
     if move is :bundle(_, heart) { no_sample_needs_a_missing_tool(level, heart) }
   }

@@ -22,7 +22,7 @@ pub type Rack {
 
 // What each move has to do to the rod at `step`. The whole of that rod goes into the next, no layer
 // lies on another of its own color, and a bundle's heart is an earlier rod.
-pub spec fn follows(rods: [Rod], step: Int, move: Move) -> Bool {
+spec fn follows(rods: [Rod], step: Int, move: Move) -> Bool {
   0 <= step < rods.size - 1 and match (move, rods[step + 1]) {
     (:dip(color), :coated(inner, coat)) =>
       inner == rods[step] and coat == color and not inner.is_wrapped_in(color)
@@ -91,11 +91,6 @@ pub proof fn a_rod_has_one_history(one: Rack, step: Int, other: Rack, other_step
   claim every earlier in 0..=step { one.rods[earlier] == other.rods[earlier] }
   decreases step
 
-  if step > 0 { prove follows(one.rods, step - 1, one.moves[step - 1]) }
-  if other_step > 0 {
-    prove follows(other.rods, other_step - 1, other.moves[other_step - 1])
-  }
-
   if step > 0 and other_step > 0 { a_rod_has_one_history(one, step - 1, other, other_step - 1) }
 }
 
@@ -105,9 +100,5 @@ pub proof fn moves_decide_the_rod(one: Rack, other: Rack, step: Int) {
   claim every earlier in 0..=step { one.rods[earlier] == other.rods[earlier] }
   decreases step
 
-  if step > 0 {
-    moves_decide_the_rod(one, other, step - 1)
-    prove follows(one.rods, step - 1, one.moves[step - 1])
-    prove follows(other.rods, step - 1, other.moves[step - 1])
-  }
+  if step > 0 { moves_decide_the_rod(one, other, step - 1) }
 }
