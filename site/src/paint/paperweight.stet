@@ -98,8 +98,12 @@ fn trace_thread(pen: Pen, pose: Pose, start: F64, twist: F64) {
 
 fn Paperweight.paint_stub(self, pen: Pen, pose: Pose, seat: Seat) {
   stub = @stubs[seat.rod]
-  for layer in 0..8 {
-    stamp_on_cushion(pen, pose, seat, stub.side, stub_height * F64(layer) / 8.0)
+
+  // The more of its side that shows, the more layers it takes to look solid.
+  side = pose.project(seat.spot.at, stub_height) - pose.project(seat.spot.at, 0.0)
+  layers = (side.length() / 0.006).to_int_clamped(1, 8)
+  for layer in 0..layers {
+    stamp_on_cushion(pen, pose, seat, stub.side, stub_height * F64(layer) / F64(layers))
   }
 
   if pose.facing(seat.spot.at) >= 0.0 { stamp_on_cushion(pen, pose, seat, stub.face, stub_height) }

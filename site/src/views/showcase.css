@@ -7,6 +7,7 @@
   user-select: none;
 }
 
+canvas { aspect-ratio: 1 }
 .showcase:active { cursor: grabbing }
 .controls { display: flex; flex-wrap: wrap; gap: 4px 12px; align-items: center; justify-content: center }
 small { color: var(--muted-foreground) }

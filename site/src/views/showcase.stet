@@ -51,8 +51,6 @@ pub view Showcase(rods: [Rod], design: Design) {
     <canvas
       id="paperweight"
       key={(rods.list(), design)}
-      width="1200"
-      height="1200"
       on.mount={await follow_pose(element, Paperweight(rods, design))}
     ></canvas>
   </div>
@@ -83,10 +81,21 @@ fn nudge(key: KeyEvent) {
 
 fn follow_pose(canvas: HTMLCanvasElement, weight: Paperweight) {
   loop {
+    fit(canvas)
     painted = @pose
     sprite.show(canvas, pen => weight.paint(pen, painted))
     await until @pose != painted
   }
+}
+
+// The paperweight is painted on every frame, so its canvas has no more pixels than it needs. A few
+// spare ones keep the finest petals from shimmering on a coarse screen.
+fn fit(canvas: HTMLCanvasElement) {
+  density = max(window.device_pixel_ratio, 1.25)
+  pixels = (F64(canvas.client_width) * density).to_int_clamped(200, 1400)
+  if canvas.width == pixels and canvas.height == pixels { return }
+  canvas.width = pixels
+  canvas.height = pixels
 }
 
 // Offers a picture of the paperweight as it stands.
