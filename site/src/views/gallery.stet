@@ -23,7 +23,7 @@ pub view Gallery() {
       } else {
         <Patterns/>
         <Grounds/>
-        <Tray/>
+        <FinishedRods/>
         <div class="actions">
           <button disabled={@rods.size < 2} on.click={saved.rearrange()}>
             <Icon name={icons.shuffle}/>
@@ -85,7 +85,7 @@ view Grounds() {
   </fieldset>
 }
 
-view Tray() {
+view FinishedRods() {
   <fieldset>
     <legend>"Finished rods" <small>"Press one to take it out or put it in"</small></legend>
     <div class="tray">

@@ -1,5 +1,8 @@
+import json
 import test_tabs { BrowserTab, css, role, wait }
 import ../helpers { open_page, play, glass_at }
+import ../rules/rack { Rack }
+import ../rules/tray { Tray }
 
 with test_tabs
 
@@ -116,4 +119,20 @@ test "a picture of it can be saved" {
   expect tab.downloads().size == 1
   file = tab.downloads()[0]
   expect file.name == "paperweight.png" and file.body[1..4] == "PNG".bytes
+}
+
+test "when there are too many rods, the newest are set, and it says so" {
+  var tray = Tray {}
+  for core in Color.all {
+    for coat in Color.all.filter(color => color != core) {
+      tray.keep_own(Rack.replay(core, [:dip(coat)]) else panic("a dip can be made"))
+    }
+  }
+
+  tab = open_still()
+  tab.store(:local, "tray", json.encode(tray))
+  tab.click("Paperweight")
+  expect tab.is_visible("It has room for the newest 48 of these 56 rods.")
+  expect tab.is_visible(role(:img, "A paperweight of 48 different rods"))
+  expect glass_in_middle(tab) == "green"
 }

@@ -1,4 +1,4 @@
-import test_tabs { wait }
+import test_tabs { css, wait }
 import ../helpers { crossings, glass_at, open_flower, open_page, play }
 
 with test_tabs
@@ -73,4 +73,18 @@ test "a matched rod comes round to the target's angle" {
   for degrees in [0.0, 20.0, 40.0, 60.0] {
     expect glass_at(tab, "#in-hand", degrees, 0.9) == glass_at(tab, "#target", degrees, 0.9)
   }
+}
+
+test "two fingers enlarge the target, which is painted finer on the way" {
+  tab = open_page()
+  frame = css(".zoomable-frame")
+  tab.finger_down(frame, 190.0, 200.0)
+  tab.finger_down(frame, 230.0, 200.0, finger: 2)
+  tab.finger_move(frame, 270.0, 200.0, finger: 2)
+  expect tab.attribute(css("#target"), "width") == "1760"
+  tab.finger_move(frame, 350.0, 200.0, finger: 2)
+  expect tab.attribute(css("#target"), "width") == "2640"
+  tab.finger_up()
+  tab.finger_up(finger: 2)
+  expect [0.2, 0.6, 0.88].map(at => glass_at(tab, "#target", 90.0, at)) == ["red", "white", "blue"]
 }
