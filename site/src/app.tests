@@ -53,7 +53,7 @@ test "a bundle waits for one of the earlier rods, and is one move" {
   tab.click("Around rod 2")
   expect in_hand(tab)
     == "Your rod: yellow rod, coated white, coated pink, 8 of these around (yellow rod, coated white)"
-  expect counts(tab) == ["3", "5"]
+  expect counts(tab) == ["3", "5"] and status(tab).starts_with("Bundled 8 copies around rod 2.")
 }
 
 test "a bundle that's given up costs nothing" {
@@ -113,10 +113,21 @@ test "a hint costs one move, and leads back from a slip to the next right move" 
   expect status(tab) == "Hint: bundle 8 copies around rod 1." and tab.texts(css(".hinted")) == ["8"]
   tab.click("Bundle 8 copies")
   expect tab.texts(css("#rack .hinted")) == ["1"]
+  expect tab.count(css(".counts .over")) == 0
   play(tab, ["Around rod 1"])
+  expect tab.count(css(".counts .over")) == 1
   expect tab.count(css(".hinted")) == 0 and counts(tab) == ["5", "5"]
   tab.click("Hint")
   expect status(tab) == "Hint: dip it in green." and tab.texts(css(".hinted")) == ["Green"]
+}
+
+test "a hint names the mold" {
+  tab = open_page()
+  open_flower(tab, "Cherry blossom")
+  tab.click("Hint")
+  expect status(tab) == "Hint: pinch it to 6 points." and tab.texts(css(".hinted")) == ["6"]
+  tab.click(css(".hinted"))
+  expect status(tab) == "Pinched to 6 points."
 }
 
 test "a newcomer is shown the three moves, beside the first flower only" {

@@ -78,6 +78,9 @@ fn open_with_two_rods() -> BrowserTab {
 
 test "rods can be taken out and put back, and the choice is kept" {
   tab = open_with_two_rods()
+  expect ["Bullseye", "Periwinkle"].map(
+    name => glass_at(tab, "[aria-label={name}] canvas", 0.0, 0.0)
+  ) == ["red", "yellow"]
   tab.click("Periwinkle")
   expect tab.is_visible("It holds slices of 1 rod.") and glass_in_middle(tab) == "red"
   expect tab.is_disabled("Rearrange")

@@ -1,5 +1,5 @@
 import test_tabs { BrowserTab, css, role }
-import ../helpers { counts, glass_at, in_hand, open_flower, open_page, play }
+import ../helpers { counts, crossings, glass_at, in_hand, open_flower, open_page, play }
 
 with test_tabs
 
@@ -16,7 +16,8 @@ test "the book shows the best attempt at each flower, even after a reload" {
   expect tab.is_visible("2 of 16 matched · 5 of 48 stars")
   expect scores(tab) == ["Best 3 · 4 to beat", "Best 3 · 5 to beat", "5 to beat"]
   expect [0, 1, 2, 3].map(stars => tab.count(role(:img, "{stars} of 3 stars"))) == [15, 0, 1, 1]
-  expect glass_at(tab, "main li:nth-child(3) canvas", 0.0, 0.1) == "yellow"
+  daisy = "main li:nth-child(3) canvas"
+  expect crossings(tab, daisy, 0.64, "yellow") == 8 and glass_at(tab, daisy, 180.0, 0.95) == "green"
 }
 
 test "an unfinished rod waits while another flower is tried, and a finished one doesn't" {

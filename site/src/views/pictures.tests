@@ -32,8 +32,9 @@ test "a bundle shows whole copies of the rod, around the chosen heart" {
   expect crossings(tab, "#in-hand", 0.67, "yellow") == 6
 
   // This goes up through the heart, and then through the top petal.
-  expect [0.05, 0.24, 0.39, 0.48, 0.67, 0.85, 0.95].map(at => glass_at(tab, "#in-hand", 0.0, at))
-    == ["yellow", "pink", "green", "pink", "yellow", "pink", "green"]
+  expect [0.05, 0.24, 0.3, 0.39, 0.48, 0.67, 0.85, 0.95].map(
+    at => glass_at(tab, "#in-hand", 0.0, at)
+  ) == ["yellow", "pink", "pink", "green", "pink", "yellow", "pink", "green"]
 }
 
 test "each sample on the rack shows the rod as it was then" {
