@@ -37,6 +37,18 @@ test "Undo brings back the rod but not the move" {
   expect tab.is_visible("Matched")
 }
 
+test "a long flower with the wrong heart isn't a match, and is one once that's put right" {
+  tab = open_page()
+  open_flower(tab, "Cherry blossom")
+  play(tab, ["Pinch to 6 points", "Dip in white", "Dip in pink"])
+  play(tab, ["Bundle 5 copies", "Around rod 3", "Dip in aqua"])
+  expect status(tab) == "Dipped in aqua. This can't become the target now, so undo or take a hint."
+  expect tab.stored(:local, "scores") is none and tab.stored(:local, "tray") is none
+  play(tab, ["Undo", "Undo", "Bundle 5 copies", "Around rod 2", "Dip in aqua"])
+  expect tab.is_visible("You made it in 7 moves. To beat the count, take fewer than 7.")
+  expect tab.stored(:local, "scores") is not none and tab.stored(:local, "tray") is not none
+}
+
 test "Start over clears the count" {
   tab = open_page()
   play(tab, ["Dip in blue", "Start over"])

@@ -2,7 +2,7 @@
 import ./glass { Color }
 import ./hint { Hint, hint_for }
 import ./level { Grade, Level, Tools, all_tools }
-import ./rack { Move, Rack }
+import ./rack { Move, Rack, a_rod_has_one_recipe }
 
 // `spent` counts every move, including those that were undone or that changed nothing, and every
 // hint.
@@ -27,6 +27,13 @@ pub fn Bench.free(core: Color) -> Bench { Bench { level: none, rack: Rack(core),
 pub fn Bench.tools(self) -> Tools { tools_of(@level) }
 
 pub fn Bench.is_matched(self) -> Bool {
+  claim result == (@level is some(level) and @rack.rods.last() == level.solution.rods.last())
+
+  // A right answer is never refused, and a rod with one wrong coat, count or heart never passes.
+  claim result == (@level is some(level) and @rack.moves == level.solution.moves) by {
+    if @level is some(level) { a_rod_has_one_recipe(@rack, level.solution) }
+  }
+
   @level is some(level) and @rack.in_hand() == level.target()
 }
 

@@ -1,3 +1,5 @@
+import ./book
+
 fn red_star() -> Bench {
   solution = Rack.replay(:yellow, [:dip(:red), :pinch(5)]) else panic("the moves can be made")
   level = Level.of("Red star", "", Tools { pots: [:red, :blue], molds: [5, 6] }, solution)
@@ -40,4 +42,39 @@ test "free work has every tool, and nothing to match" {
   var bench = Bench.free(:blue)
   expect bench.make(:dip(:green)) and bench.make(:bundle(12, 0))
   expect bench.grade() is none
+}
+
+// Every other move that the level offers at this step of its solution.
+fn slips(level: Level, step: Size) -> List<Move> {
+  var moves = level.tools.pots.map(color => Move.dip(color))
+  moves += level.tools.molds.map(points => Move.pinch(points))
+  for petals in level.tools.bundles {
+    for heart in 0..step { moves.push(:bundle(petals, heart)) }
+  }
+
+  moves.filter(move => move != level.solution.moves[step])
+}
+
+test "one wrong coat, count or heart anywhere in a flower is never a match" {
+  level = book.levels[each(0..book.levels.size)]
+  for wrong_step in 0..level.fewest_moves() {
+    for slip in slips(level, wrong_step) {
+      var bench = Bench.for_level(level)
+      for step, move in level.solution.moves {
+        // A slip that melts in leaves the rack short, so a later heart may not be there.
+        expect bench.make(if step == wrong_step { slip } else { move }) or bench.rack.steps() < step
+        expect not bench.is_matched() and bench.grade() is none
+      }
+    }
+  }
+}
+
+test "the right moves in the wrong order are never a match" {
+  level = book.levels[each(0..book.levels.size)]
+  for step in 1..level.fewest_moves() {
+    var bench = Bench.for_level(level), moves = copy level.solution.moves
+    moves.swap(step - 1, step)
+    for move in moves { _ = bench.make(move) }
+    expect not bench.is_matched()
+  }
 }

@@ -48,7 +48,11 @@ pub fn Rack.replay(core: Color, moves: [Move]) -> Rack? {
 
 pub fn Rack.steps(self) -> Size { @moves.size }
 
-pub fn Rack.in_hand(self) -> read Rod { @rods[@steps()] }
+pub fn Rack.in_hand(self) -> read Rod {
+  claim @rods.last() == some(result)
+
+  @rods[@steps()]
+}
 
 pub fn Rack.allows(self, move: Move) -> Bool {
   if move is :bundle(_, heart) and heart >= @steps() { return false }
@@ -101,4 +105,22 @@ pub proof fn moves_decide_the_rod(one: Rack, other: Rack, step: Int) {
   decreases step
 
   if step > 0 { moves_decide_the_rod(one, other, step - 1) }
+}
+
+// The record leaves nothing out: two rods are equal exactly when they were made in the same way.
+pub proof fn a_rod_has_one_recipe(one: Rack, other: Rack) {
+  claim (one.in_hand() == other.in_hand()) == (one.core == other.core and one.moves == other.moves)
+
+  if one.core == other.core and one.moves == other.moves {
+    moves_decide_the_rod(one, other, one.steps())
+  }
+
+  if one.in_hand() == other.in_hand() {
+    a_rod_has_one_history(one, one.steps(), other, other.steps())
+    prove every step in 0..one.steps() { one.moves[step] == other.moves[step] } by {
+      if (one.moves[step], other.moves[step]) is (:bundle(_, heart), :bundle(_, other_heart)) {
+        a_rod_has_one_history(one, heart, other, other_heart)
+      }
+    }
+  }
 }

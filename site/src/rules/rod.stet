@@ -13,6 +13,9 @@ pub type Rod =
 
 // Whether the outside of the rod is a round layer of this color.
 pub fn Rod.is_wrapped_in(self, color: Color) -> Bool {
+  // A plain rod is a layer too, and a star or a bundle is never round.
+  claim result == (self == :plain(color) or (self is :coated(_, coat) and coat == color))
+
   match self {
     :plain(outside) | :coated(_, outside) => outside == color
     :pinched(_, _) | :bundled(_, _, _) => false
