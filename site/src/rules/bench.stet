@@ -1,7 +1,7 @@
 // One attempt at a level, or free work with every tool.
 import ./glass { Color }
 import ./hint { Hint, hint_for }
-import ./level { Grade, Level, Tools, all_tools }
+import ./level { Grade, Level, Tools, all_tools, stars_earned }
 import ./rack { Move, Rack, a_rod_has_one_recipe }
 
 // `spent` counts every move, including those that were undone or that changed nothing, and every
@@ -37,7 +37,16 @@ pub fn Bench.is_matched(self) -> Bool {
   @level is some(level) and @rack.in_hand() == level.target()
 }
 
+// The grade goes by every move that was spent, and not just by those that are left on the rack.
 pub fn Bench.grade(self) -> Grade? {
+  claim (result is not none) == @is_matched()
+  claim if @level is some(level) and result is some(grade) {
+    grade.stars == stars_earned(level, @spent)
+  }
+
+  // Nobody who slipped or took a hint is told that it can't be done in fewer.
+  claim if result is some(grade) { (grade == :flawless) == (@spent == @rack.steps()) }
+
   level = try @level
   if @is_matched() { level.grade(@spent) } else { none }
 }

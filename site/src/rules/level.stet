@@ -43,6 +43,8 @@ pub fn Level.fewest_moves(self) -> Size { @solution.steps() }
 // Someone who makes one slip can still beat this, and so can someone who makes two in a long level.
 pub fn Level.count_to_beat(self) -> Int {
   claim result > @fewest_moves()
+  claim if @solution.moves.size <= 6 { result == @solution.moves.size + 2 }
+  claim if @solution.moves.size >= 7 { result == @solution.moves.size + 3 }
 
   @fewest_moves() + (if @fewest_moves() < 7 { 2 } else { 3 })
 }
@@ -54,11 +56,24 @@ pub table Grade | stars: Int | praise: Str {
 }
 
 pub fn Level.grade(self, moves: Int) -> Grade {
+  claim result.stars == stars_earned(self, moves)
   claim (result == :matched) == (moves >= @count_to_beat())
-  claim (result == :flawless) == (moves <= @fewest_moves())
+  claim (result == :flawless) == (moves <= @solution.moves.size)
 
   if moves <= @fewest_moves() { return :flawless }
   if moves < @count_to_beat() { :beaten } else { :matched }
+}
+
+// A match earns one star, beating the count earns another, and the fewest moves earn a third.
+pub spec fn stars_earned(level: Level, moves: Int) -> Int {
+  1
+    + (if moves < level.count_to_beat() { 1 } else { 0 })
+    + (if moves <= level.solution.moves.size { 1 } else { 0 })
+}
+
+// Nobody loses a star by taking fewer moves.
+pub proof fn fewer_moves_never_earn_less(level: Level, fewer: Int, more: Int) {
+  claim if fewer <= more { level.grade(fewer).stars >= level.grade(more).stars }
 }
 
 // This reads the finished rod and not its moves, so it doesn't depend on `Tools.offer` being right.

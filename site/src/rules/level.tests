@@ -17,3 +17,11 @@ test "equaling the count isn't beating it" {
   expect level.fewest_moves() == 2 and level.count_to_beat() == 4
   expect [2, 3, 4, 5].map(moves => level.grade(moves).stars) == [3, 2, 1, 1]
 }
+
+test "the count allows one more slip from seven moves up" {
+  levels =
+    [1, 6, 7, 8, 14].filter_map(steps => level_of(all_tools, List.filled(steps, Move.pinch(5))))
+  expect levels.map(level => level.count_to_beat()) == [3, 8, 10, 11, 17]
+  expect [6, 7, 8, 9].map(moves => levels[1].grade(moves).stars) == [3, 2, 1, 1]
+  expect [7, 8, 9, 10].map(moves => levels[2].grade(moves).stars) == [3, 2, 2, 1]
+}

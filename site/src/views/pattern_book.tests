@@ -20,6 +20,13 @@ test "the book shows the best attempt at each flower, even after a reload" {
   expect crossings(tab, daisy, 0.64, "yellow") == 8 and glass_at(tab, daisy, 180.0, 0.95) == "green"
 }
 
+test "the book gives each flower's count to beat" {
+  tab = open_page()
+  tab.click("Pattern book")
+  expect tab.texts(css(".pattern small"))[..16]
+    == [4, 5, 5, 6, 6, 8, 7, 7, 8, 8, 10, 11, 11, 12, 12, 14].map(count => "{count} to beat")
+}
+
 test "an unfinished rod waits while another flower is tried, and a finished one doesn't" {
   tab = open_page()
   play(tab, ["Dip in white"])
