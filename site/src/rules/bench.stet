@@ -15,16 +15,30 @@ pub type Bench {
   claim @spent >= @rack.steps()
   claim every move in @rack.moves { tools_of(@level).offer(move) }
   claim if @level is some(level) { @rack.core == level.solution.core }
+  // A matched rod is never worked further.
+  claim if @level is some(level) {
+    every place in 0..@rack.steps() { @rack.rods[place] != level.target() }
+  }
 
 fn tools_of(level: Level?) -> Tools { level?.tools else all_tools }
 
 pub fn Bench.for_level(level: Level) -> Bench {
+  claim result.level == some(level) and result.spent == 0 and result.rack.moves.is_empty()
+
   Bench { level, rack: Rack(level.solution.core), spent: 0 }
 }
 
-pub fn Bench.free(core: Color) -> Bench { Bench { level: none, rack: Rack(core), spent: 0 } }
+pub fn Bench.free(core: Color) -> Bench {
+  claim result.level is none and result.spent == 0 and result.rack.rods == [:plain(core)]
 
-pub fn Bench.tools(self) -> Tools { tools_of(@level) }
+  Bench { level: none, rack: Rack(core), spent: 0 }
+}
+
+pub fn Bench.tools(self) -> Tools {
+  claim if @level is some(level) { result == level.tools } else { result == all_tools }
+
+  tools_of(@level)
+}
 
 pub fn Bench.is_matched(self) -> Bool {
   claim result == (@level is some(level) and @rack.rods.last() == level.solution.rods.last())
@@ -59,6 +73,7 @@ pub fn Bench.allows(self, move: Move) -> Bool {
 // Returns false, and changes nothing, if the move isn't allowed.
 pub fn Bench.make(edit self, move: Move) -> Bool {
   claim result == (old self).allows(move)
+  claim result == old (not @is_matched() and @tools().offer(move) and @rack.allows(move))
   claim if result { @spent == old @spent + 1 } else { self == old self }
   claim @level == old @level
 
@@ -75,7 +90,12 @@ pub fn Bench.make(edit self, move: Move) -> Bool {
   true
 }
 
-pub fn Bench.can_undo(self) -> Bool { @rack.steps() > 0 and not @is_matched() }
+pub fn Bench.can_undo(self) -> Bool {
+  // There's always a way back to the plain rod, until the target is matched.
+  claim result == (@rack.in_hand() is not :plain(_) and not @is_matched())
+
+  @rack.steps() > 0 and not @is_matched()
+}
 
 // This brings back the earlier rod, but not the move that was spent.
 pub fn Bench.undo(edit self) {

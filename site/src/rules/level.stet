@@ -9,6 +9,11 @@ pub data Tools { pots: List<Color>, molds: List<Count> = [], bundles: List<Count
 pub const all_tools = Tools { pots: Color.all, molds: [4, 5, 6, 8, 12], bundles: [4, 5, 6, 8, 12] }
 
 pub fn Tools.offer(self, move: Move) -> Bool {
+  claim result
+    == (@pots.any(color => move == :dip(color))
+      or @molds.any(points => move == :pinch(points))
+      or (move is :bundle(petals, _) and @bundles.has(petals)))
+
   match move {
     :dip(color) => @pots.has(color)
     :pinch(points) => @molds.has(points)
@@ -31,6 +36,9 @@ pub type Level {
 pub fn Level.of(name: Str, note: Str, tools: Tools, solution: Rack) -> Level? {
   claim (result is not none)
     == (solution.steps() > 0 and solution.moves.all(move => tools.offer(move)))
+  claim if result is some(level) {
+    level.name == name and level.tools == tools and level.solution == solution
+  }
 
   if solution.steps() == 0 or not solution.moves.all(move => tools.offer(move)) { return none }
   Level { name, note, tools, solution }

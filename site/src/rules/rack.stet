@@ -55,6 +55,9 @@ pub fn Rack.in_hand(self) -> read Rod {
 }
 
 pub fn Rack.allows(self, move: Move) -> Bool {
+  // Nothing is refused but a fifteenth step, or a heart that isn't from before the rod in hand.
+  claim result == (@moves.size < 14 and if move is :bundle(_, heart) { heart < @rods.size - 1 })
+
   if move is :bundle(_, heart) and heart >= @steps() { return false }
   @steps() < most_steps
 }
