@@ -13,6 +13,7 @@ pub type Bench {
   has_hint: Bool = false,
 }
   claim @spent >= @rack.steps()
+  claim if @has_hint { @spent > @rack.steps() }
   claim every move in @rack.moves { tools_of(@level).offer(move) }
   claim if @level is some(level) { @rack.core == level.solution.core }
   // A matched rod is never worked further.
@@ -76,6 +77,7 @@ pub fn Bench.make(edit self, move: Move) -> Bool {
   claim result == old (not @is_matched() and @tools().offer(move) and @rack.allows(move))
   claim if result { @spent == old @spent + 1 } else { self == old self }
   claim @level == old @level
+  claim if result { @hint() is none }
 
   // The move that's asked for is the one that's made, unless it's a coat that melts in.
   claim if result {
@@ -100,6 +102,7 @@ pub fn Bench.can_undo(self) -> Bool {
 // This brings back the earlier rod, but not the move that was spent.
 pub fn Bench.undo(edit self) {
   claim @spent == old @spent and @level == old @level
+  claim (@hint() is none) == (old @hint() is none)
   claim if (old self).can_undo() {
     @rack.rods == (old @rack.rods)[..old @rack.steps()]
   } else {
@@ -119,6 +122,8 @@ pub fn Bench.start_over(edit self) {
 }
 
 pub fn Bench.can_buy_hint(self) -> Bool {
+  claim result == (@level is not none and not @is_matched() and @hint() is none)
+
   @level is not none and not @is_matched() and not @has_hint
 }
 
@@ -127,12 +132,37 @@ pub fn Bench.buy_hint(edit self) {
   claim @spent == old @spent + (if (old self).can_buy_hint() { 1 } else { 0 })
   claim @rack == old @rack and @level == old @level and not @can_buy_hint()
 
+  // Whoever pays gets a hint, and nobody gets one without paying.
+  claim (@spent > old @spent) == (old @hint() is none and @hint() is not none)
+  claim (@hint() is not none) == (@level is not none and not @is_matched())
+
   if not @can_buy_hint() { return }
   @spent += 1
   @has_hint = true
 }
 
 pub fn Bench.hint(self) -> Hint? {
+  claim (result is not none) == (@has_hint and @level is not none and not @is_matched())
+
+  // A suggested move is one that the bench will take, and the next of a solution that's been
+  // followed so far.
+  claim if @level is some(level) and result is some(:make(move)) {
+    @allows(move)
+      and @rack.steps() < level.fewest_moves()
+      and @rack.moves == level.solution.moves[..@rack.steps()]
+      and move == level.solution.moves[@rack.steps()]
+  }
+
+  // Undo can reach the rod that's named, which was right, and every rod since then is wrong.
+  claim if @level is some(level) and result is some(:go_back(place)) {
+    @can_undo()
+      and place < @rack.steps()
+      and @rack.rods[place] == level.solution.rods[place]
+      and every later in place + 1..=@rack.steps() {
+        not level.solution.rods.has(@rack.rods[later])
+      }
+  }
+
   level = try @level
   if @has_hint and not @is_matched() { hint_for(@rack, level) } else { none }
 }

@@ -1,6 +1,6 @@
 // Advice on how to get from the rod in hand to a level's target.
 import ./level { Level }
-import ./rack { Move, Rack, a_rod_has_one_history }
+import ./rack { Move, Rack, a_rod_has_one_history, the_rod_decides_its_moves }
 
 // `go_back` holds the place on the rack of the last rod that was right.
 pub type Hint = make(move: Move) | go_back(place: Size)
@@ -15,6 +15,7 @@ pub fn hint_for(rack: Rack, level: Level) -> Hint {
     rack.allows(move)
       and level.tools.offer(move)
       and rack.in_hand() == level.solution.rods[rack.steps()]
+      and rack.moves == level.solution.moves[..rack.steps()]
       and move == level.solution.moves[rack.steps()]
   }
 
@@ -22,6 +23,7 @@ pub fn hint_for(rack: Rack, level: Level) -> Hint {
   claim if result is :go_back(place) {
     place < rack.steps()
       and rack.rods[place] == level.solution.rods[place]
+      and rack.moves[..place] == level.solution.moves[..place]
       and every later in place + 1..=rack.steps() { not level.solution.rods.has(rack.rods[later]) }
   }
 
@@ -32,6 +34,7 @@ pub fn hint_for(rack: Rack, level: Level) -> Hint {
     place += 1
   }
 
+  proof the_rod_decides_its_moves(rack, solution, place)
   if place == rack.steps() { return :make(solution.moves[place]) }
 
   prove every later in place + 1..=rack.steps() {

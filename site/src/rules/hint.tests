@@ -32,3 +32,34 @@ test "following the hints reaches the target, from any mess" (
 
   expect bench.is_matched()
 }
+
+fn daisy_after(moves: [Move]) -> Bench {
+  var bench = Bench.for_level(book.levels[2])
+  for move in moves {
+    if not bench.make(move) { panic("the test's moves are allowed") }
+  }
+
+  bench
+}
+
+test "a hint is paid for once, lasts through Undo, and ends with the next move" {
+  var bench = daisy_after([:dip(:white), :bundle(6, 0), :dip(:green)])
+  expect bench.hint() is none
+  bench.buy_hint()
+  bench.buy_hint()
+  expect bench.spent == 4 and bench.hint() == some(Hint.go_back(1))
+  bench.undo()
+  bench.undo()
+  expect bench.spent == 4 and bench.hint() == some(Hint.make(:bundle(8, 0)))
+  expect bench.make(:dip(:white)) and bench.hint() is none
+}
+
+test "a hint costs the third star, and there's none for a matched rod or for free work" {
+  var bench = daisy_after([:dip(:white), :bundle(8, 0)]), free = Bench.free(:red)
+  bench.buy_hint()
+  expect bench.make(:dip(:green))
+  bench.buy_hint()
+  expect bench.spent == 4 and bench.hint() is none and bench.grade()?.stars == some(2)
+  free.buy_hint()
+  expect free == Bench.free(:red)
+}

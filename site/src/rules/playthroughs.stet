@@ -2,6 +2,7 @@
 // the calls that the page makes, and its claims hold for every level that could be built.
 import ./bench { Bench }
 import ./level { Level }
+import ./rack { moves_decide_the_rod }
 
 // The count can always be beaten, since the bench takes the solution's moves one by one.
 pub fn play_the_solution(level: Level) -> Bench {
@@ -17,4 +18,55 @@ pub fn play_the_solution(level: Level) -> Bench {
   }
 
   bench
+}
+
+// Doing as each hint says reaches the target from any mess. It takes 28 hints at most, which is 14
+// steps back and 14 forward.
+pub fn follow_the_hints(take mess: Bench) -> Bench {
+  require mess.level is not none
+  claim result.is_matched() and result.level == old mess.level
+
+  var bench = mess
+  for round in 0..28 {
+    invariant bench.level == old mess.level
+    invariant bench.is_matched() or steps_to_go(bench) <= 28 - round
+
+    if not bench.is_matched() { follow_a_hint(edit bench) }
+  }
+
+  bench
+}
+
+fn follow_a_hint(edit bench: Bench) {
+  proved require bench.level is not none and not bench.is_matched()
+  claim bench.level == old bench.level
+  claim steps_to_go(bench) < steps_to_go(old bench)
+
+  bench.buy_hint()
+  spec before = bench
+  spec solution = bench.level?.solution else bench.rack
+  match bench.hint() else return {
+    :make(move) => {
+      _ = bench.make(move)
+      prove bench.rack.moves == before.rack.moves + [move]
+      proof moves_decide_the_rod(before.rack, solution, before.rack.steps())
+      proof moves_decide_the_rod(bench.rack, solution, bench.rack.steps())
+    }
+    :go_back(_) => {
+      prove not is_on_course(before)
+      bench.undo()
+    }
+  }
+}
+
+spec fn is_on_course(bench: Bench) -> Bool {
+  bench.level is some(level)
+    and bench.rack.steps() <= level.fewest_moves()
+    and bench.rack.in_hand() == level.solution.rods[bench.rack.steps()]
+}
+
+// A wrong rod may have to be undone all the way.
+spec fn steps_to_go(bench: Bench) -> Int {
+  (steps, fewest) = (bench.rack.steps(), bench.level?.fewest_moves() else 0)
+  if is_on_course(bench) { fewest - steps } else { steps + fewest }
 }

@@ -103,11 +103,25 @@ pub proof fn a_rod_has_one_history(one: Rack, step: Int, other: Rack, other_step
 
 // The same moves on the same plain rod always make the same rods.
 pub proof fn moves_decide_the_rod(one: Rack, other: Rack, step: Int) {
-  require one.core == other.core and one.moves == other.moves and 0 <= step <= one.steps()
+  require 0 <= step <= min(one.steps(), other.steps())
+  require one.core == other.core and one.moves[..step] == other.moves[..step]
   claim every earlier in 0..=step { one.rods[earlier] == other.rods[earlier] }
   decreases step
 
   if step > 0 { moves_decide_the_rod(one, other, step - 1) }
+}
+
+// Equal rods were made by the same moves, right down to the place of each heart.
+pub proof fn the_rod_decides_its_moves(one: Rack, other: Rack, step: Int) {
+  require 0 <= step <= min(one.steps(), other.steps()) and one.rods[step] == other.rods[step]
+  claim one.core == other.core and one.moves[..step] == other.moves[..step]
+
+  a_rod_has_one_history(one, step, other, step)
+  prove every earlier in 0..step { one.moves[earlier] == other.moves[earlier] } by {
+    if (one.moves[earlier], other.moves[earlier]) is (:bundle(_, heart), :bundle(_, other_heart)) {
+      a_rod_has_one_history(one, heart, other, other_heart)
+    }
+  }
 }
 
 // The record leaves nothing out: two rods are equal exactly when they were made in the same way.
@@ -120,10 +134,6 @@ pub proof fn a_rod_has_one_recipe(one: Rack, other: Rack) {
 
   if one.in_hand() == other.in_hand() {
     a_rod_has_one_history(one, one.steps(), other, other.steps())
-    prove every step in 0..one.steps() { one.moves[step] == other.moves[step] } by {
-      if (one.moves[step], other.moves[step]) is (:bundle(_, heart), :bundle(_, other_heart)) {
-        a_rod_has_one_history(one, heart, other, other_heart)
-      }
-    }
+    the_rod_decides_its_moves(one, other, one.steps())
   }
 }
