@@ -29,6 +29,9 @@ pub fn next_wild(scores: Scores) -> Job { :wild(wildflowers_matched(scores)) }
 
 // Wildflowers are offered one at a time, so they're matched in order.
 pub fn wildflowers_matched(scores: Scores) -> Size {
+  claim not scores.best.has(wildflower.name(result))
+  claim every earlier in 0..result { scores.best.has(wildflower.name(earlier)) }
+
   var count: Size = 0
   while scores.best.has(wildflower.name(count)) { count += 1 }
   count

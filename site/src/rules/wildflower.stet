@@ -20,8 +20,15 @@ const habits: List<List<Stage>> = [
 
 pub fn name(number: Size) -> Text { "Wildflower {number + 1}" }
 
+// Scores are saved under a flower's name, so no two may share one.
+pub proof fn each_has_its_own_name(one: Size, other: Size) {
+  claim (name(one) == name(other)) == (one == other)
+}
+
 // The same number always gives the same flower.
 pub fn level(number: Size) -> Level {
+  claim result.name == name(number)
+
   var chance = random.new(number)
   var rack = Rack(pick(edit chance, Color.all))
   for stage in habits[number % habits.size] { rack.make(grow(edit chance, stage, rack)) }
