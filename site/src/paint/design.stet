@@ -11,6 +11,16 @@ pub Design is Json
 // As many of the rods as there's room for, with the one for the middle first.
 pub fn Design.arrange(self, rods: [Rod]) -> List<Rod> {
   claim result.size == min(rods.size, most_rods)
+  claim every at in 0..result.size { result[at] == rods[(at + @shift) % result.size] }
+
+  // However it's rearranged, each of the first 48 rods is there, and no other is.
+  claim is_permutation(result, rods[..min(rods.size, 48)]) by {
+    if result.size > 0 {
+      (front, back) = (rods[..@shift % result.size], rods[@shift % result.size..result.size])
+      prove result == back + front
+      prove rods[..result.size] == front + back
+    }
+  }
 
   count = min(rods.size, most_rods)
   List.filled_by(count, at => rods[(at + @shift) % count])

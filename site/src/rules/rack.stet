@@ -37,8 +37,25 @@ pub fn Rack.new(core: Color) -> Rack { Rack { core, moves: [], rods: [:plain(cor
 
 // Returns none if one of the moves can't be made.
 pub fn Rack.replay(core: Color, moves: [Move]) -> Rack? {
+  // A rack's own moves are never refused, and always make that rack again.
+  claim every made: Rack {
+    if made.core == core and made.moves == moves { result == some(made) }
+  }
+
+  // No move is made up or changed, though a dip may melt in.
+  claim if result is some(made) {
+    made.core == core and (made.moves == moves or made.steps() < moves.size)
+  }
+
   var rack = Rack(core)
-  for move in moves {
+  for step, move in moves {
+    invariant rack.core == core and (rack.moves == moves[..step] or rack.steps() < step)
+    invariant every made: Rack {
+      if made.core == core and made.moves == moves {
+        rack.moves == moves[..step] and rack.rods == made.rods[..step + 1]
+      }
+    }
+
     if not rack.allows(move) { return none }
     rack.make(move)
   }

@@ -1,7 +1,7 @@
 // The tray of finished rods, which the paperweight is made from.
 import json { Json }
 import ./glass { Color }
-import ./rack { Move, Rack }
+import ./rack { Move, Rack, a_rod_has_one_recipe }
 import ./rod { Rod }
 
 // A finished rod is saved as the moves that made it. `is_set` is whether it goes in the
@@ -12,9 +12,27 @@ pub Cane is Json
 pub Tray is Json
 
 // This is none if the saved moves have been damaged.
-pub fn Cane.rod(self) -> Rod? { (try Rack.replay(@core, @moves)).in_hand() }
+pub fn Cane.rod(self) -> Rod? {
+  claim every kept: Rack {
+    if kept.core == @core and kept.moves == @moves { result == some(kept.in_hand()) }
+  }
+
+  (try Rack.replay(@core, @moves)).in_hand()
+}
 
 pub fn Tray.holds(self, rack: Rack) -> Bool {
+  // A new rod is never turned away as one that's already there.
+  claim if result {
+    any cane in @canes { cane.rod() == some(rack.in_hand()) }
+  }
+
+  // A rod that's there is always found, unless someone has padded its saved moves by hand.
+  claim every cane in @canes {
+    if cane.rod() == some(rack.in_hand()) and cane.moves.size == rack.steps() { result }
+  } by {
+    if Rack.replay(cane.core, cane.moves) is some(kept) { a_rod_has_one_recipe(kept, rack) }
+  }
+
   @canes.any(cane => cane.core == rack.core and cane.moves == rack.moves)
 }
 
@@ -23,6 +41,9 @@ pub fn Tray.keep(edit self, name: Str, rack: Rack) {
   claim @holds(rack)
   claim @canes.size == old @canes.size + (if (old self).holds(rack) { 0 } else { 1 })
   claim @canes[..old @canes.size] == old @canes
+  claim every added in @canes[old @canes.size..] {
+    added.rod() == some(rack.in_hand()) and added.name == name and added.is_set
+  }
 
   if not @holds(rack) {
     @canes.push(Cane { name, core: rack.core, moves: rack.moves })
@@ -31,15 +52,61 @@ pub fn Tray.keep(edit self, name: Str, rack: Rack) {
 
 // Rods from the free bench are numbered in the order that they're kept.
 pub fn Tray.keep_own(edit self, rack: Rack) {
+  claim @holds(rack) and @canes[..old @canes.size] == old @canes
+  claim @canes.size == old @canes.size + (if (old self).holds(rack) { 0 } else { 1 })
+
   title = "My flower"
   @keep("{title} {@canes.count(cane => cane.name.starts_with(title)) + 1}", rack)
 }
 
+// Taking a rod out of the paperweight doesn't lose it, or touch any other.
 pub fn Tray.set(edit self, place: Size, is_set: Bool) {
+  claim @canes.size == old @canes.size
+  claim every at, cane in old @canes {
+    @canes[at] == if at == place { Cane { ..cane, is_set } } else { cane }
+  }
+
   if edit @canes.get(place) is some(cane) { cane.is_set = is_set }
 }
 
 // The newest comes first.
 pub fn Tray.set_rods(self) -> List<Rod> {
+  claim result.size == @canes.count(is_shown)
+
+  // Each rod comes after just those that are newer.
+  claim every place, cane in @canes {
+    if is_shown(cane) {
+      result.get(@canes[place + 1..].count(is_shown)) == cane.rod()
+    }
+  } by {
+    (older, newer) = (@canes[..place], @canes[place + 1..])
+    prove identical(@canes[..], older + [cane] + newer)
+    newer_rods_come_first(older + [cane], newer)
+    newer_rods_come_first(older, [cane])
+    each_shown_cane_gives_one_rod(newer)
+  }
+
   @canes.reversed().filter(cane => cane.is_set).filter_map(cane => cane.rod())
+}
+
+spec fn is_shown(cane: Cane) -> Bool { cane.is_set and cane.rod() is not none }
+
+// This only names a step of the proof. No claim of `set_rods` rests on what it says.
+spec fn rods_of(canes: [Cane]) -> [Rod] {
+  canes.reversed().filter(cane => cane.is_set).filter_map(cane => cane.rod())
+}
+
+proof fn newer_rods_come_first(older: [Cane], newer: [Cane]) {
+  claim identical(rods_of(older + newer), rods_of(newer) + rods_of(older))
+
+  reversed_join(older, newer)
+}
+
+proof fn each_shown_cane_gives_one_rod(canes: [Cane]) {
+  claim rods_of(canes).size == canes.count(is_shown)
+}
+
+// What the browser saves reads back as the same tray.
+pub proof fn a_saved_tray_reads_back(tray: Tray) {
+  claim json.try_decode<Tray>(json.encode(tray)) == some(tray)
 }
