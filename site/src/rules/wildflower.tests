@@ -1,3 +1,5 @@
+import codec
+import sha256
 import ./bench { Bench }
 
 fn expect_fair(number: Size) {
@@ -23,4 +25,27 @@ test "the first 500 wildflowers are fair, and all differ" {
   }
 
   expect seen.size == 500
+}
+
+// Players' scores are saved under these numbers. If one of the next two tests fails, their stars
+// would go to flowers that they've never seen, so change the code and not the test.
+fn recipe(number: Size) -> (Color, List<Move>) {
+  solution = level(number).solution
+  (solution.core, solution.moves)
+}
+
+test recipe {
+  0      => (:violet, [:dip(:pink), :pinch(4), :dip(:blue), :dip(:aqua), :bundle(8, 1), :dip(:green)])
+  1      => (:blue, [:dip(:pink), :dip(:violet), :bundle(6, 1), :dip(:white), :pinch(6), :dip(:red)])
+  2      => (:white, [:dip(:blue), :bundle(4, 0), :dip(:aqua), :bundle(5, 1), :dip(:red), :dip(:pink)])
+  999999 => (
+    :red,
+    [:pinch(4), :dip(:aqua), :dip(:green), :bundle(5, 1), :dip(:pink), :pinch(5), :dip(:blue)],
+  )
+}
+
+test "the first 500 numbers grow the flowers that they always have" {
+  targets = List.filled_by(500, number => level(number).target().description())
+  expect codec.hex(sha256.sha256(targets.join("\n")))
+    == "21743b9aea7993ba6cba42cd96810676e9b51eaaebc084dcf1b4b0925183ed8d"
 }

@@ -90,3 +90,17 @@ test "wildflowers come after the last pattern, one after another" {
   tab.click("Paperweight")
   expect tab.is_visible("It holds slices of 2 rods.") and tab.is_visible("Wildflower 1")
 }
+
+// The rules' own tests run as native code, and this runs the generator that players get.
+test "saved scores lead to the same wildflower in the browser, and its score goes under its number" {
+  earlier = List.filled_by(99, at => `"Wildflower ` + "{at + 1}" + `":9`).join(",")
+  tab = open_page()
+  tab.store(:local, "scores", `{"best":{` + earlier + "}}")
+  open_flower(tab, "Wildflower 100")
+  expect tab.attribute(css("#target"), "aria-label")
+    == "Target: red rod, pinched to 5 points, coated yellow, coated green, 8 of these around "
+      + "(red rod), coated white, pinched to 8 points, coated violet"
+  play(tab, ["Pinch to 5 points", "Dip in yellow", "Dip in green", "Bundle 8 copies"])
+  play(tab, ["Around rod 1", "Dip in white", "Pinch to 8 points", "Dip in violet"])
+  expect tab.stored(:local, "scores") == `{"best":{` + earlier + `,"Wildflower 100":7}}`
+}
