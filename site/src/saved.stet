@@ -17,6 +17,9 @@ pub live tray = @tray_slot.value
 pub live design = @design_slot.value
 
 pub fn record_match(bench: Bench) {
+  // No caller can put an unfinished rod in the tray under a flower's name.
+  proved require bench.is_matched()
+
   level = bench.level else return
   @score_slot.change(it => it.record(bench))
   @tray_slot.change(it => it.keep(level.name, bench.rack))

@@ -23,6 +23,10 @@ pub var tried_heart: Size? = none
 // A sentence about the last thing that the player did.
 pub var remark = ""
 
+// A waiting bundle can always be finished, and only tries on a heart that it could have.
+tested claim if @cut is some(petals) { @bench.allows(:bundle(petals, @tried_heart else 0)) }
+tested claim @cut is not none or @tried_heart is none
+
 pub live hinted_move: Move? = if @bench.hint() is some(:make(move)) { move } else { none }
 pub live can_keep = @job == :free and @bench.rack.steps() > 0 and @cut is none
 

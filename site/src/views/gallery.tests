@@ -139,3 +139,24 @@ test "when there are too many rods, the newest are set, and it says so" {
   expect tab.is_visible(role(:img, "A paperweight of 48 different rods"))
   expect glass_in_middle(tab) == "green"
 }
+
+test "two tabs add to the same tray, and neither undoes the other's choice" {
+  (one, other) = (open_still(), open_still())
+  play(other, ["Dip in white"])
+  play(one, ["Dip in white", "Dip in blue", "Paperweight", "Bullseye"])
+  play(other, ["Dip in blue", "Next flower", "Dip in white", "Dip in violet", "Pinch to 5 points"])
+  expect one.count(css(".tray button")) == 2
+  expect ["Bullseye", "Periwinkle"].map(name => one.attribute(name, "aria-pressed") else "")
+    == ["false", "true"]
+}
+
+test "a damaged rod in the tray is passed over, and its neighbors' buttons still work" {
+  tab = open_still()
+  bad = `{"name":"Bad","core":"red","moves":[{"bundle":[6,3]}]}`
+  good = `{"name":"Good","core":"green","moves":[{"dip":"white"}]}`
+  tab.store(:local, "tray", `{"canes":[` + "{bad},{good}]}")
+  tab.click("Paperweight")
+  expect tab.count(css(".tray button")) == 1 and glass_in_middle(tab) == "green"
+  tab.click("Good")
+  expect tab.is_visible("Pick some of your rods to set in it.")
+}

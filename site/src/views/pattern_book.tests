@@ -104,3 +104,13 @@ test "saved scores lead to the same wildflower in the browser, and its score goe
   play(tab, ["Around rod 1", "Dip in white", "Pinch to 8 points", "Dip in violet"])
   expect tab.stored(:local, "scores") == `{"best":{` + earlier + `,"Wildflower 100":7}}`
 }
+
+test "a match still shows when the browser has no room to save it" {
+  tab = open_page()
+  tab.set_storage_full(true)
+  play(tab, ["Dip in white", "Dip in blue"])
+  expect tab.is_visible("Flawless")
+  expect tab.screen().contains("Your changes couldn't be saved on this device.")
+  tab.click("Next flower")
+  expect tab.texts(css("h2")) == ["Periwinkle"]
+}
