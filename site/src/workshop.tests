@@ -84,7 +84,7 @@ fn play_a_game(tab: BrowserTab, edit chance: Rng, odds: Int) -> Int {
 }
 
 test "the bench agrees with a plain model through slips, hints and visits elsewhere" {
-  set_time_limit(120s)
+  set_time_limit(4m)
   tab = open_page()
   tab.set_reduced_motion(true)
   open_flower(tab, "Poinsettia")

@@ -4,6 +4,8 @@ import ../rules/glass { Color }
 import ../rules/rod { Rod }
 import ./seating { Pattern, most_rods }
 
+must only panic explicitly
+
 // `shift` moves every rod that many places toward the middle.
 pub data Design { pattern: Pattern = :rings, ground: Color = :blue, shift: Size = 0 }
 pub Design is Json

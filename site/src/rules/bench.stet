@@ -4,6 +4,8 @@ import ./hint { Hint, hint_for }
 import ./level { Grade, Level, Tools, all_tools, stars_earned }
 import ./rack { Move, Rack, a_rod_has_one_recipe }
 
+must only panic explicitly
+
 // `spent` counts every move, including those that were undone or that changed nothing, and every
 // hint.
 pub type Bench {

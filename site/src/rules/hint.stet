@@ -2,6 +2,8 @@
 import ./level { Level }
 import ./rack { Move, Rack, a_rod_has_one_history, the_rod_decides_its_moves }
 
+must only panic explicitly
+
 // `go_back` holds the place on the rack of the last rod that was right.
 pub type Hint = make(move: Move) | go_back(place: Size)
 

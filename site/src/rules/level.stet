@@ -3,6 +3,8 @@ import ./glass { Color }
 import ./rack { Move, Rack }
 import ./rod { Count, Rod }
 
+must only panic explicitly
+
 // The pots to dip in, the star molds to pinch with, and the sizes of bundle.
 pub data Tools { pots: List<Color>, molds: List<Count> = [], bundles: List<Count> = [] }
 

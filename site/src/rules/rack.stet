@@ -4,6 +4,8 @@ import json { Json }
 import ./glass { Color }
 import ./rod { Count, Rod }
 
+must only panic explicitly
+
 // After this many steps, the first layers are far too fine to see.
 pub const most_steps = 14
 

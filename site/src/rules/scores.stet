@@ -3,6 +3,8 @@ import json { Json }
 import ./bench { Bench }
 import ./level { Grade, Level, stars_earned }
 
+must only panic explicitly
+
 pub data Scores { best: Map<Text, Int> = Map() }
 pub Scores is Json
 

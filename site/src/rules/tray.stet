@@ -4,6 +4,8 @@ import ./glass { Color }
 import ./rack { Move, Rack, a_rod_has_one_recipe }
 import ./rod { Rod }
 
+must only panic explicitly
+
 // A finished rod is saved as the moves that made it. `is_set` is whether it goes in the
 // paperweight.
 pub data Cane { name: Text, core: Color, moves: List<Move>, is_set: Bool = true }
