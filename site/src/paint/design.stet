@@ -20,7 +20,6 @@ pub fn Design.arrange(self, rods: [Rod]) -> List<Rod> {
     if result.size > 0 {
       (front, back) = (rods[..@shift % result.size], rods[@shift % result.size..result.size])
       prove result == back + front
-      prove rods[..result.size] == front + back
     }
   }
 

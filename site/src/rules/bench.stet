@@ -172,19 +172,11 @@ pub fn Bench.hint(self) -> Hint? {
 // Nobody can match a target in fewer moves than the page calls the fewest.
 pub proof fn no_match_takes_fewer_moves(bench: Bench) {
   claim if bench.level is some(level) and bench.is_matched() { bench.spent >= level.fewest_moves() }
-
-  if bench.level is some(level) and bench.is_matched() {
-    rack.a_rod_has_one_history(bench.rack, bench.rack.steps(), level.solution, level.fewest_moves())
-  }
 }
 
 // A right answer is never refused.
 pub proof fn the_solution_always_matches(bench: Bench) {
   claim if bench.level is some(level) and bench.rack.moves == level.solution.moves {
     bench.is_matched()
-  }
-
-  if bench.level is some(level) and bench.rack.moves == level.solution.moves {
-    rack.moves_decide_the_rod(bench.rack, level.solution, bench.rack.steps())
   }
 }

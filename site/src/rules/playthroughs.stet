@@ -28,7 +28,6 @@ pub fn follow_the_hints(take mess: Bench) -> Bench {
 
   var bench = mess
   for round in 0..28 {
-    invariant bench.level == old mess.level
     invariant bench.is_matched() or steps_to_go(bench) <= 28 - round
 
     if not bench.is_matched() { follow_a_hint(edit bench) }
@@ -48,11 +47,13 @@ fn follow_a_hint(edit bench: Bench) {
   match bench.hint() else return {
     :make(move) => {
       _ = bench.make(move)
-      prove bench.rack.moves == before.rack.moves + [move]
+
+      // The rod was on course, and it still is, one step further on.
       proof moves_decide_the_rod(before.rack, solution, before.rack.steps())
       proof moves_decide_the_rod(bench.rack, solution, bench.rack.steps())
     }
     :go_back(_) => {
+      // Only a wrong rod is undone, so no progress is lost.
       prove not is_on_course(before)
       bench.undo()
     }

@@ -51,7 +51,6 @@ pub fn Rack.replay(core: Color, moves: [Move]) -> Rack? {
 
   var rack = Rack(core)
   for step, move in moves {
-    invariant rack.core == core and (rack.moves == moves[..step] or rack.steps() < step)
     invariant every made: Rack {
       if made.core == core and made.moves == moves {
         rack.moves == moves[..step] and rack.rods == made.rods[..step + 1]

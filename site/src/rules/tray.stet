@@ -100,8 +100,6 @@ spec fn rods_of(canes: [Cane]) -> [Rod] {
 
 proof fn newer_rods_come_first(older: [Cane], newer: [Cane]) {
   claim identical(rods_of(older + newer), rods_of(newer) + rods_of(older))
-
-  reversed_join(older, newer)
 }
 
 proof fn each_shown_cane_gives_one_rod(canes: [Cane]) {
