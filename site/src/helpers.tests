@@ -7,6 +7,14 @@ pub fn open_page() -> BrowserTab {
   tab
 }
 
+// A tab with no animation, where the paperweight starts at rest.
+pub fn open_still() -> BrowserTab {
+  tab = open_page()
+  tab.set_reduced_motion(true)
+  tab.reload()
+  tab
+}
+
 // Presses each button in turn, and lets the glass cool.
 pub fn play(tab: BrowserTab, buttons: [Str]) {
   for button in buttons { tab.click(button) }

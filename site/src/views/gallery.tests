@@ -1,18 +1,10 @@
 import json
 import test_tabs { BrowserTab, css, role, wait }
-import ../helpers { open_page, play, glass_at }
+import ../helpers { glass_at, open_page, open_still, play }
 import ../rules/rack { Rack }
 import ../rules/tray { Tray }
 
 with test_tabs
-
-// A tab with no animation, where the paperweight starts at rest.
-fn open_still() -> BrowserTab {
-  tab = open_page()
-  tab.set_reduced_motion(true)
-  tab.reload()
-  tab
-}
 
 // From straight above, the ball's center is a little over the canvas's.
 fn glass_in_middle(tab: BrowserTab) -> Text {
