@@ -1,4 +1,5 @@
-import test_tabs
+import random
+import test_tabs { BrowserTab, css }
 import ./helpers { counts, in_hand, open_flower, open_still, play, status }
 
 with test_tabs
@@ -19,4 +20,50 @@ test "an attempt outlasts a reload, with its count and the hint that was paid fo
   tab.reload()
   expect in_hand(tab) == "Your rod: red rod, coated white" and counts(tab) == ["3", "4"]
   expect status(tab) == "Hint: dip it in blue."
+}
+
+// These are read off the screen, so that a button that's added later gets pressed too.
+fn buttons_that_work(tab: BrowserTab) -> List<Text> {
+  elsewhere = ["Bench", "Pattern book", "Paperweight", "Zoom", "Keep turning"]
+  labels = tab.screen().split('[').list()[1..].map(rest => Text(rest.cut(']').0))
+  labels
+    .filter(label => not label.ends_with("disabled") and not label.ends_with(", on"))
+    .filter(label => not elsewhere.any(name => label.starts_with(name)))
+    .map(label => Text(label.cut(':').0))
+}
+
+fn work_on_show(tab: BrowserTab) -> List<Text> {
+  [in_hand(tab)] + counts(tab) + tab.texts(css("#rack li, .hinted")) + buttons_that_work(tab)
+}
+
+fn kind_of(label: Str) -> Text {
+  words = label.words().list()
+  words[..min(2, words.size)].join(" ")
+}
+
+test "whatever was pressed last, a reload leaves the work as it was" {
+  set_time_limit(4m)
+  flower = each("Poinsettia", "Free bench")
+  tab = open_still()
+  open_flower(tab, flower)
+  var chance = random.new(2), pressed = Set<Text>()
+  for _ in 0..24 {
+    // A kind of button that hasn't been pressed yet goes first.
+    buttons = buttons_that_work(tab)
+    untried = buttons.filter(label => not pressed.has(kind_of(label)))
+    choices = if untried.is_empty() { buttons } else { untried }
+    button = choices[chance.below(choices.size)]
+    tab.click(button)
+    pressed.add(kind_of(button))
+    if tab.count(css("#rack.choosing")) == 1 { continue }
+    before = work_on_show(tab)
+    tab.reload()
+    open_flower(tab, flower)
+    expect work_on_show(tab) == before
+  }
+
+  extras: List<Text> = if flower == "Free bench" { ["Start from", "Set it"] } else { ["Hint"] }
+  for button in extras + ["Dip in", "Pinch to", "Around rod", "Undo", "Start over"] {
+    expect pressed.has(button)
+  }
 }
