@@ -6,14 +6,17 @@ import ./rules/bench { Bench }
 import ./rules/glass { Color }
 import ./rules/rack { Rack }
 import ./rules/scores { Scores }
+import ./rules/shelf { Shelf }
 import ./rules/tray { Tray }
 
 live score_slot = storage.slot("scores", Scores {})
 live tray_slot = storage.slot("tray", Tray {})
+live shelf_slot = storage.slot("shelf", Shelf {})
 live design_slot = storage.slot("design", Design {})
 
 pub live scores = @score_slot.value
 pub live tray = @tray_slot.value
+pub live shelf = @shelf_slot.value
 pub live design = @design_slot.value
 
 pub fn record_match(bench: Bench) {
@@ -24,6 +27,8 @@ pub fn record_match(bench: Bench) {
   @score_slot.change(it => it.record(bench))
   @tray_slot.change(it => it.keep(level.name, bench.rack))
 }
+
+pub fn shelve(bench: Bench) { @shelf_slot.change(it => it.put(bench)) }
 
 pub fn keep_own(rack: Rack) { @tray_slot.change(it => it.keep_own(rack)) }
 

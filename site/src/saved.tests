@@ -67,3 +67,40 @@ test "whatever was pressed last, a reload leaves the work as it was" {
     expect pressed.has(button)
   }
 }
+
+test "two tabs keep their own rods while they're open, and save them side by side" {
+  (one, other) = (open_still(), open_still())
+  play(one, ["Dip in white"])
+  play(other, ["Dip in blue"])
+  open_flower(one, "Daisy")
+  open_flower(other, "Lotus")
+  play(one, ["Dip in pink"])
+  play(other, ["Dip in aqua"])
+  open_flower(one, "Bullseye")
+  expect in_hand(one) == "Your rod: red rod, coated white"
+
+  // At the flower that both worked on, the later move is the one that's saved.
+  later = open_still()
+  for (flower, rod) in [
+    ("Bullseye", "red rod, coated blue"),
+    ("Daisy", "yellow rod, coated pink"),
+    ("Lotus", "yellow rod, coated aqua"),
+  ] {
+    open_flower(later, flower)
+    expect in_hand(later) == "Your rod: {rod}"
+  }
+}
+
+test "an unfinished rod still waits when the browser has no room to save it" {
+  tab = open_still()
+  tab.set_storage_full(true)
+  play(tab, ["Dip in white", "Dismiss", "Dip in red"])
+  expect not tab.screen().contains("couldn't be saved")
+  open_flower(tab, "Daisy")
+  open_flower(tab, "Bullseye")
+  expect in_hand(tab) == "Your rod: red rod, coated white, coated red"
+
+  // Dismissing the notice about the rod doesn't hide the one about the match.
+  play(tab, ["Undo", "Dip in blue"])
+  expect tab.screen().contains("couldn't be saved")
+}

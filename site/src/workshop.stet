@@ -9,9 +9,10 @@ import ./saved
 import ./screens
 
 pub var job = jobs.first(saved.scores)
-pub var bench = @job.fresh_bench()
+pub var bench = saved_bench(@job)
 
-// Unfinished rods wait here while the player is at another level.
+// Unfinished rods wait here while the player is at another level. They're saved too, but another
+// tab may save its own in their place.
 var set_aside = Map<Job, Bench>()
 
 // A bundle takes two presses. This is its number of petals while it waits for a heart.
@@ -31,18 +32,23 @@ pub live hinted_move: Move? = if @bench.hint() is some(:make(move)) { move } els
 pub live can_keep = @job == :free and @bench.rack.steps() > 0 and @cut is none
 
 pub fn open(chosen: Job) {
-  if not @bench.is_matched() { @set_aside[@job] = @bench }
+  if @bench.spent > 0 and not @bench.is_matched() { @set_aside[@job] = @bench }
   @job = chosen
-  @bench = @set_aside.swap_remove(chosen) else chosen.fresh_bench()
+  @bench = @set_aside.swap_remove(chosen) else saved_bench(chosen)
   tidy_up()
   screens.show(:bench)
+}
+
+fn saved_bench(chosen: Job) -> Bench {
+  fresh = chosen.fresh_bench()
+  saved.shelf.bench_for(fresh.level) else fresh
 }
 
 pub fn make(move: Move) {
   steps_before = @bench.rack.steps()
   if not @bench.make(move) { return }
   if @bench.is_matched() { saved.record_match(@bench) }
-  tidy_up()
+  save_and_tidy_up()
   has_melted = @bench.rack.steps() == steps_before
   @remark = remark_on(move, has_melted: has_melted)
 
@@ -82,29 +88,37 @@ pub fn undo() {
   if @cut is not none { return cancel_cut() }
   if not @bench.can_undo() { return }
   @bench.undo()
-  tidy_up()
+  save_and_tidy_up()
   @remark = "Back to rod {@bench.rack.steps() + 1}."
   if @job != :free { @remark.add(" The move still counts.") }
 }
 
 pub fn buy_hint() {
   @bench.buy_hint()
-  tidy_up()
+  save_and_tidy_up()
 }
 
 pub fn start_over() {
   @bench.start_over()
-  tidy_up()
+  save_and_tidy_up()
 }
 
 pub fn choose_core(color: Color) {
-  if @job == :free and @bench.rack.steps() == 0 { @bench = Bench.free(color) }
+  if @job != :free or @bench.rack.steps() > 0 { return }
+  @bench = Bench.free(color)
+  save_and_tidy_up()
 }
 
 pub fn keep() {
   if not @can_keep { return }
   saved.keep_own(@bench.rack)
   @remark = "Sliced, and set in your paperweight. There's plenty left to work further."
+}
+
+// Every change that the player makes to the bench ends with this.
+fn save_and_tidy_up() {
+  saved.shelve(@bench)
+  tidy_up()
 }
 
 fn tidy_up() {

@@ -1,4 +1,5 @@
 // One attempt at a level, or free work with every tool.
+import json { Json }
 import ./glass { Color }
 import ./hint { Hint, hint_for }
 import ./level { Grade, Level, Tools, all_tools, stars_earned }
@@ -35,6 +36,34 @@ pub fn Bench.free(core: Color) -> Bench {
   claim result.level is none and result.spent == 0 and result.rack.rods == [:plain(core)]
 
   Bench { level: none, rack: Rack(core), spent: 0 }
+}
+
+// What's saved of an unfinished rod.
+pub data Draft { core: Color, moves: List<Move>, spent: Int, has_hint: Bool }
+pub Draft is Json
+
+pub fn Bench.draft(self) -> Draft {
+  Draft { core: @rack.core, moves: @rack.moves, spent: @spent, has_hint: @has_hint }
+}
+
+// Returns none if the draft has been damaged, so that it isn't unfinished work on this level.
+pub fn Bench.resume(level: Level?, draft: Draft) -> Bench? {
+  claim if result is some(bench) { bench.level == level and not bench.is_matched() }
+  claim every left: Bench {
+    if left.level == level and left.draft() == draft and not left.is_matched() {
+      result == some(left)
+    }
+  }
+
+  rack = try Rack.replay(draft.core, draft.moves)
+  if draft.spent < rack.steps() + (if draft.has_hint { 1 } else { 0 }) { return none }
+  if not rack.moves.all(move => tools_of(level).offer(move)) { return none }
+  if level is some(flower)
+      and (rack.core != flower.solution.core or rack.rods.has(flower.target())) {
+    return none
+  }
+
+  Bench { level, rack, spent: draft.spent, has_hint: draft.has_hint }
 }
 
 pub fn Bench.tools(self) -> Tools {

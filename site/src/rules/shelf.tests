@@ -1,0 +1,27 @@
+import ./book
+
+fn daisy_from(draft: Str) -> Bench? {
+  json.decode<Shelf>(`{"flowers":{"Daisy":` + draft + `}}`).bench_for(book.levels[2])
+}
+
+test "a shelf that was saved earlier still gives the same bench" {
+  bench = daisy_from(`{"core":"yellow","moves":[{"dip":"white"}],"spent":3,"has_hint":true}`)
+    else panic("it's on the shelf")
+  expect bench.rack.in_hand() == :coated(:plain(:yellow), :white) and bench.spent == 3
+  expect bench.hint() == some(:make(:bundle(8, 0)))
+}
+
+test "a draft that couldn't have been left at this flower is passed over" {
+  solution = `{"dip":"white"},{"bundle":[8,0]},{"dip":"green"}`
+  expect daisy_from(
+    each(
+      `{"core":"red","moves":[],"spent":0,"has_hint":false}`,
+      `{"core":"yellow","moves":[{"dip":"red"}],"spent":1,"has_hint":false}`,
+      `{"core":"yellow","moves":[{"bundle":[8,0]}],"spent":1,"has_hint":false}`,
+      `{"core":"yellow","moves":[{"dip":"white"}],"spent":0,"has_hint":false}`,
+      `{"core":"yellow","moves":[{"dip":"white"}],"spent":1,"has_hint":true}`,
+      `{"core":"yellow","moves":[` + solution + `],"spent":3,"has_hint":false}`,
+      `{"core":"yellow","moves":[` + solution + `,{"dip":"pink"}],"spent":4,"has_hint":false}`,
+    )
+  ) is none
+}
