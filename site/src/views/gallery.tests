@@ -152,3 +152,10 @@ test "a damaged rod in the tray is passed over, and its neighbors' buttons still
   tab.click("Good")
   expect tab.is_visible("Pick some of your rods to set in it.")
 }
+
+test "a rod that was taken out is in the paperweight when the player asks to see it there" {
+  tab = open_still()
+  play(tab, ["Dip in white", "Dip in blue", "Paperweight", "Bullseye", "Bench", "Make it again"])
+  play(tab, ["Dip in white", "Dip in blue", "See it in the paperweight"])
+  expect tab.is_visible("It holds slices of 1 rod.") and glass_in_middle(tab) == "red"
+}
