@@ -1,6 +1,8 @@
 import json
 import test_tabs { BrowserTab, css, role, wait }
-import ../helpers { glass_at, open_page, open_still, play }
+import ../helpers { glass_at, open_flower, open_page, open_still, play }
+import ../paint/design { Design }
+import ../rules/book
 import ../rules/rack { Rack }
 import ../rules/tray { Tray }
 
@@ -116,14 +118,21 @@ test "a picture of it can be saved" {
   expect file.name == "paperweight.png" and file.body[1..4] == "PNG".bytes
 }
 
-test "when there are too many rods, the newest are set, and it says so" {
-  var tray = Tray {}
+// There are 56 of these, which is more than the paperweight holds.
+fn two_color_racks() -> List<Rack> {
+  var racks = List<Rack>()
   for core in Color.all {
     for coat in Color.all.filter(color => color != core) {
-      tray.keep_own(Rack.replay(core, [:dip(coat)]) else panic("a dip can be made"))
+      racks.push(Rack.replay(core, [:dip(coat)]) else panic("a dip can be made"))
     }
   }
 
+  racks
+}
+
+test "when there are too many rods, the newest are set, and it says so" {
+  var tray = Tray {}
+  for rack in two_color_racks() { tray.keep_own(rack) }
   tab = open_still()
   tab.store(:local, "tray", json.encode(tray))
   tab.click("Paperweight")
@@ -158,4 +167,40 @@ test "a rod that was taken out is in the paperweight when the player asks to see
   play(tab, ["Dip in white", "Dip in blue", "Paperweight", "Bullseye", "Bench", "Make it again"])
   play(tab, ["Dip in white", "Dip in blue", "See it in the paperweight"])
   expect tab.is_visible("It holds slices of 1 rod.") and glass_in_middle(tab) == "red"
+}
+
+type Past = never_made | in_it | taken_out | crowded_out | taken_and_crowded_out
+
+fn tray_after(past: Past, rack: Rack) -> Tray {
+  var tray = Tray {}
+  if past != :never_made { tray.keep("Bullseye", rack) }
+  if past is :taken_out | :taken_and_crowded_out { tray.set(0, false) }
+
+  // With 47 newer rods, it has the last seat.
+  for newer in two_color_racks()[..if past is :in_it | :taken_out { 47 } else { 48 }] {
+    tray.keep_own(newer)
+  }
+
+  tray
+}
+
+test "a rod that's asked for is in the paperweight, whatever became of it, and no other changes" {
+  set_time_limit(4m)
+  bullseye = book.levels[0].solution
+  before = tray_after(each(Past.all), bullseye)
+  tab = open_still()
+  tab.store(:local, "tray", json.encode(before))
+  if each("matched", "made freely") == "matched" {
+    play(tab, ["Dip in white", "Dip in blue", "See it in the paperweight"])
+  } else {
+    open_flower(tab, "Free bench")
+    play(tab, ["Start from red", "Dip in white", "Dip in blue"])
+    if tab.is_enabled(css(".keep button")) { tab.click(css(".keep button")) }
+  }
+
+  after = json.decode<Tray>(tab.stored(:local, "tray") else "")
+  expect Design {}.arrange(after.set_rods()).has(bullseye.in_hand())
+  expect after.canes.filter(cane => cane.moves != bullseye.moves)
+    == before.canes.filter(cane => cane.moves != bullseye.moves)
+  expect after.canes.count(cane => cane.moves == bullseye.moves) == 1
 }
