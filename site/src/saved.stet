@@ -18,6 +18,7 @@ pub live scores = @score_slot.value
 pub live tray = @tray_slot.value
 pub live shelf = @shelf_slot.value
 pub live design = @design_slot.value
+pub live paperweight_rods = @design.arrange(@tray.set_rods())
 
 pub fn record_match(bench: Bench) {
   // No caller can put an unfinished rod in the tray under a flower's name.
@@ -31,6 +32,11 @@ pub fn record_match(bench: Bench) {
 pub fn shelve(bench: Bench) { @shelf_slot.change(it => it.put(bench)) }
 
 pub fn keep_own(rack: Rack) { @tray_slot.change(it => it.keep_own(rack)) }
+
+pub fn bring_in(rack: Rack) {
+  current = @design
+  @tray_slot.change(it => current.bring_in(edit it, rack))
+}
 
 pub fn set_cane(place: Size, is_set: Bool) { @tray_slot.change(it => it.set(place, is_set)) }
 

@@ -112,7 +112,13 @@ pub fn choose_core(color: Color) {
 pub fn keep() {
   if not @can_keep { return }
   saved.keep_own(@bench.rack)
+  saved.bring_in(@bench.rack)
   @remark = "Sliced, and set in your paperweight. There's plenty left to work further."
+}
+
+pub fn see_in_paperweight() {
+  saved.bring_in(@bench.rack)
+  screens.show(:paperweight)
 }
 
 // Every change that the player makes to the bench ends with this.

@@ -1,7 +1,9 @@
 // The choices that make a paperweight the player's own.
 import json { Json }
 import ../rules/glass { Color }
+import ../rules/rack { Rack }
 import ../rules/rod { Rod }
+import ../rules/tray { Tray }
 import ./seating { Pattern, most_rods }
 
 must only panic explicitly
@@ -25,4 +27,14 @@ pub fn Design.arrange(self, rods: [Rod]) -> List<Rod> {
 
   count = min(rods.size, most_rods)
   List.filled_by(count, at => rods[(at + @shift) % count])
+}
+
+// Puts a finished rod in the paperweight, even if it was taken out or newer rods have its seat.
+pub fn Design.bring_in(self, edit tray: Tray, rack: Rack) {
+  claim if (old tray).holds(rack) { @arrange(tray.set_rods()).has(rack.in_hand()) }
+
+  // Asking for a rod that's already there leaves the paperweight as the player arranged it.
+  claim if @arrange((old tray).set_rods()).has(rack.in_hand()) { tray == old tray }
+
+  if not @arrange(tray.set_rods()).has(rack.in_hand()) { tray.bring_forward(rack) }
 }

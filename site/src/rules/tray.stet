@@ -22,6 +22,8 @@ pub fn Cane.rod(self) -> Rod? {
   (try Rack.replay(@core, @moves)).in_hand()
 }
 
+fn Cane.is_from(self, rack: Rack) -> Bool { @core == rack.core and @moves == rack.moves }
+
 pub fn Tray.holds(self, rack: Rack) -> Bool {
   // A new rod is never turned away as one that's already there.
   claim if result {
@@ -35,7 +37,7 @@ pub fn Tray.holds(self, rack: Rack) -> Bool {
     if Rack.replay(cane.core, cane.moves) is some(kept) { a_rod_has_one_recipe(kept, rack) }
   }
 
-  @canes.any(cane => cane.core == rack.core and cane.moves == rack.moves)
+  @canes.any(cane => cane.is_from(rack))
 }
 
 // A rod that's made again isn't kept twice, and keeping one never disturbs the others.
@@ -69,6 +71,20 @@ pub fn Tray.set(edit self, place: Size, is_set: Bool) {
   }
 
   if edit @canes.get(place) is some(cane) { cane.is_set = is_set }
+}
+
+// Sets a rod that's already in the tray, and moves it to the end, where it counts as the newest.
+pub fn Tray.bring_forward(edit self, rack: Rack) {
+  claim if (old self).holds(rack) { @set_rods().first() == some(rack.in_hand()) }
+
+  // No rod is lost or added, and the others stay as they were, in the same order.
+  claim @canes.size == old @canes.size
+  claim @canes.filter(cane => not cane.is_from(rack))
+    == (old @canes).filter(cane => not cane.is_from(rack))
+
+  place = @canes.find_where(cane => cane.is_from(rack)) else return
+  cane = @canes.remove(place)
+  @canes.push(Cane { ..cane, is_set: true })
 }
 
 // The newest comes first.

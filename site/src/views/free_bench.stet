@@ -26,7 +26,7 @@ pub view FreeHeading() {
 }
 
 pub view KeepButton() {
-  live is_kept = saved.tray.holds(workshop.bench.rack)
+  live is_kept = saved.paperweight_rods.has(workshop.bench.rack.in_hand())
 
   <button class="primary" disabled={@is_kept or not workshop.can_keep} on.click={workshop.keep()}>
     <Icon name={if @is_kept { icons.check } else { icons.gem }}/>

@@ -8,15 +8,14 @@ import ./pictures { Slice }
 import ./showcase { Showcase }
 
 pub view Gallery() {
-  live set_rods = saved.tray.set_rods()
-  live rods = saved.design.arrange(@set_rods)
+  live rods = saved.paperweight_rods
 
   <div class="gallery">
     <div class="table"><Showcase rods={@rods} design={saved.design}/></div>
     <aside>
       <hgroup>
         <h2>"Your paperweight"</h2>
-        <p role="status">{summary(@set_rods.size)}</p>
+        <p role="status">{summary(saved.tray.set_rods().size)}</p>
       </hgroup>
       if saved.tray.canes.is_empty() {
         <button class="primary" on.click={screens.show(:bench)}>"Go to the bench"</button>

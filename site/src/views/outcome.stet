@@ -1,7 +1,6 @@
 // What takes the place of the tools once the target is matched.
 import ../rules/level { Grade }
 import ../saved
-import ../screens
 import ../workshop
 
 pub view Outcome(grade: Grade) {
@@ -12,7 +11,7 @@ pub view Outcome(grade: Grade) {
     <button class="primary" autofocus on.click={workshop.open(workshop.job.next(saved.scores))}>
       "Next flower"
     </button>
-    <button on.click={screens.show(:paperweight)}>"See it in the paperweight"</button>
+    <button on.click={workshop.see_in_paperweight()}>"See it in the paperweight"</button>
     <button class="ghost" on.click={workshop.start_over()}>"Make it again"</button>
   </section>
 }

@@ -25,7 +25,7 @@ pub view Workbench() {
       <header><FreeHeading/></header>
       <div class="keep"><KeepButton/></div>
       <figure class="target">
-        <Showcase rods={saved.design.arrange(saved.tray.set_rods())} design={saved.design}/>
+        <Showcase rods={saved.paperweight_rods} design={saved.design}/>
       </figure>
     }
     <figure class="in-hand">
