@@ -104,3 +104,17 @@ test "an unfinished rod still waits when the browser has no room to save it" {
   play(tab, ["Undo", "Dip in blue"])
   expect tab.screen().contains("couldn't be saved")
 }
+
+test "one rod that can't be read doesn't cost the player the others" {
+  tab = open_still()
+  bad = `{"name":"Bad","core":"red","moves":[{"pinch":3}]}`
+  good = `{"name":"Good","core":"green","moves":[{"dip":"white"}]}`
+  tab.store(:local, "tray", `{"canes":[` + "{bad},{good}]}")
+  play(tab, ["Dip in white", "Dip in blue"])
+  tab.reload()
+  tab.click("Paperweight")
+  expect tab.is_visible("It holds slices of 2 rods.") and tab.is_visible("Good")
+
+  // The text that was passed over can still be recovered by hand.
+  expect (tab.stored(:local, "tray.replaced") else "").contains(bad)
+}
