@@ -1,3 +1,4 @@
+import json
 import random
 import test_tabs { BrowserTab, css }
 import ./helpers { counts, in_hand, open_flower, open_still, play, status }
@@ -117,4 +118,55 @@ test "one rod that can't be read doesn't cost the player the others" {
 
   // The text that was passed over can still be recovered by hand.
   expect (tab.stored(:local, "tray.replaced") else "").contains(bad)
+}
+
+// The JSON of a value, and of every value inside it.
+fn values_in(node: json.Node) -> List<Text> fails json.Error {
+  var found: List<Text> = [node.json()]
+  match node.value() {
+    :list(items) => for item in items { found += values_in(item) }
+    :object(members) => for member in members { found += values_in(member.value) }
+    else => {}
+  }
+
+  found
+}
+
+// The entry, with each of its values spoiled in turn, in each of several ways.
+fn spoiled(entry: Str) -> List<Text> {
+  values_in(json.parse(entry).root())
+    .flat_map(value => ["null", "-1", `"teal"`, "[]"].map(junk => entry.replace(value, junk)))
+}
+
+test "however a saved rod is spoiled, the rods on either side of it are still shown" {
+  (first, last) =
+    (`{"name":"First","core":"red","moves":[]}`, `{"name":"Last","core":"blue","moves":[]}`)
+  tab = open_still()
+  tab.click("Paperweight")
+  for bad in spoiled(`{"name":"Bad","core":"pink","moves":[{"pinch":5}],"is_set":true}`) {
+    tab.store(:local, "tray", `{"canes":[` + "{first},{bad},{last}]}")
+    expect tab.is_visible("First") and tab.is_visible("Last")
+  }
+}
+
+test "however a saved score is spoiled, the other flowers keep their stars" {
+  tab = open_still()
+  tab.click("Pattern book")
+  for bad in spoiled("9") {
+    tab.store(:local, "scores", `{"best":{"Bullseye":2,"Daisy":` + bad + `,"Lotus":9}}`)
+    expect tab.is_visible("Best 2 · 4 to beat") and tab.is_visible("Best 9 · 11 to beat")
+  }
+}
+
+test "however an unfinished rod is spoiled, the others still wait" {
+  set_time_limit(2m)
+  good = `{"core":"yellow","moves":[{"dip":"white"}],"spent":1,"has_hint":false}`
+  tab = open_still()
+  for bad in spoiled(good) {
+    flowers = `{"Lotus":` + bad + `,"Daisy":` + good + `}`
+    tab.store(:local, "shelf", `{"flowers":` + flowers + `,"free":` + bad + `}`)
+    tab.store(:local, "scores", `{"best":{"Bullseye":2,"Periwinkle":3}}`)
+    tab.reload()
+    expect in_hand(tab) == "Your rod: yellow rod, coated white"
+  }
 }
