@@ -5,13 +5,14 @@ import ./paint/seating { Pattern }
 import ./rules/bench { Bench }
 import ./rules/glass { Color }
 import ./rules/rack { Rack }
+import ./rules/salvage
 import ./rules/scores { Scores }
 import ./rules/shelf { Shelf }
 import ./rules/tray { Tray }
 
-live score_slot = storage.slot("scores", Scores {})
-live tray_slot = storage.slot("tray", Tray {})
-live shelf_slot = storage.slot("shelf", Shelf {})
+live score_slot = storage.slot("scores", Scores {}, from_text: salvage.read_scores)
+live tray_slot = storage.slot("tray", Tray {}, from_text: salvage.read_tray)
+live shelf_slot = storage.slot("shelf", Shelf {}, from_text: salvage.read_shelf)
 live design_slot = storage.slot("design", Design {})
 
 pub live scores = @score_slot.value

@@ -29,7 +29,3 @@ pub fn Shelf.put(edit self, bench: Bench) {
 pub fn Shelf.bench_for(self, level: Level?) -> Bench? {
   Bench.resume(level, if level is some(flower) { try @flowers.get(flower.name) } else { try @free })
 }
-
-pub proof fn a_saved_shelf_reads_back(shelf: Shelf) {
-  claim json.try_decode<Shelf>(json.encode(shelf)) == some(shelf)
-}

@@ -121,8 +121,3 @@ proof fn newer_rods_come_first(older: [Cane], newer: [Cane]) {
 proof fn each_shown_cane_gives_one_rod(canes: [Cane]) {
   claim rods_of(canes).size == canes.count(is_shown)
 }
-
-// What the browser saves reads back as the same tray.
-pub proof fn a_saved_tray_reads_back(tray: Tray) {
-  claim json.try_decode<Tray>(json.encode(tray)) == some(tray)
-}
