@@ -1,16 +1,46 @@
 #!/usr/bin/env python3
 # Someone with only a keyboard has to see where the focus is. A page test can't read the screen's
-# pixels, so this compares screenshots: with the focus on a control, and with it nowhere.
-import pathlib, struct, subprocess, sys, zlib
+# pixels, so this compares screenshots: at each stop of the Tab key, and with the focus nowhere.
+import functools, pathlib, struct, subprocess, sys, zlib
 
 # A focus ring round the smallest control changes more pixels than this.
 LEAST_PIXELS = 100
 
 SHOTS = pathlib.Path("tmp/screenshots")
 
+# The buttons that lead to each scene. Between them they have every way that a control is marked.
+SCENES = {
+    "hinted-tool": ['"Hint"'],
+    "hinted-undo": ['"Dip in blue"', '"Hint"'],
+    "result": ['"Dip in white"', '"Dip in blue"'],
+    "free-bench": ['"Pattern book"', 'css("strong", text: "Free bench")'],
+    "paperweight": ['"Dip in white"', '"Dip in blue"', '"Paperweight"'],
+}
+
+# A click on the title takes the focus away, and Tab then starts from the top.
+STEPS = """tab = open_blank_tab(); tab.set_reduced_motion(true); tab.resize(1000, 900); tab.visit("/"); \
+{clicks}; tab.click(css("h1")); tab.screenshot("focus-{scene}-0"); \
+for stop in 1..50 {{ tab.press("tab"); if tab.count(css(":focus")) == 0 {{ break }}; \
+tab.screenshot("focus-{scene}-{{stop}}") }}
+"""
+
+
+# The screenshots share most of their rows, so each is only worked out once.
+@functools.cache
+def unfiltered(method, changes, above):
+    row, left, corner = [], 0, 0
+    for change, up in zip(changes, above):
+        if method == 4:
+            guess = min(left, up, corner, key=lambda near: abs(left + up - corner - near))
+        else:
+            guess = (0, left, up, (left + up) // 2)[method]
+        left, corner = (change + guess) % 256, up
+        row.append(left)
+    return bytes(row)
+
 
 def greens(path):
-    """The green of each pixel in a PNG, which is enough to tell a ring from what's behind it."""
+    """The green in each row of a PNG, which is enough to tell a ring from what's behind it."""
     data, at, packed = path.read_bytes(), 8, b""
     width, height, depth, kind = struct.unpack(">IIBB", data[16:26])
     assert depth == 8
@@ -21,31 +51,35 @@ def greens(path):
             packed += data[at + 8:at + 8 + length]
         at += length + 12
 
-    raw, stride = zlib.decompress(packed), 1 + size * width
-    pixels, above = [], [0] * width
+    raw, stride, rows = zlib.decompress(packed), 1 + size * width, [bytes(width)]
     for start in range(0, height * stride, stride):
-        method, row, left, corner = raw[start], [], 0, 0
-        for change, up in zip(raw[start + 2:start + stride:size], above):
-            if method == 4:
-                guess = min(left, up, corner, key=lambda near: abs(left + up - corner - near))
-            else:
-                guess = (0, left, up, (left + up) // 2)[method]
-            left, corner = (change + guess) % 256, up
-            row.append(left)
-        pixels += row
-        above = row
-    return pixels
+        rows.append(unfiltered(raw[start], raw[start + 2:start + stride:size], rows[-1]))
+    return rows[1:]
+
+
+def changed_pixels(before, after):
+    rows = [pair for pair in zip(before, after) if pair[0] != pair[1]]
+    return sum(abs(one - other) > 40 for old, new in rows for one, other in zip(old, new))
 
 
 for old in SHOTS.glob("focus-*.png"):
     old.unlink()
 
-subprocess.run(["stet", "eval", "site/src/app.stet"], check=True, text=True, stdout=subprocess.DEVNULL, input="""
-tab = open_tab("/"); tab.set_reduced_motion(true); tab.click("Hint"); tab.click(css("h1"))
-  tab.screenshot("focus-nowhere")
-  tab.press_in("Dip in red", "shift+tab"); tab.screenshot("focus-hinted")
-""")
+steps = "".join(
+    STEPS.format(scene=scene, clicks="; ".join(f"tab.click({button})" for button in buttons))
+    for scene, buttons in SCENES.items()
+)
+subprocess.run(
+    ["stet", "eval", "site/src/app.stet"],
+    input=steps, text=True, check=True, stdout=subprocess.DEVNULL,
+)
 
-nowhere, hinted = greens(SHOTS / "focus-nowhere.png"), greens(SHOTS / "focus-hinted.png")
-if sum(abs(one - other) > 40 for one, other in zip(nowhere, hinted)) < LEAST_PIXELS:
-    sys.exit("The hinted tool doesn't show that it has the focus.")
+unseen = []
+for scene in SCENES:
+    nowhere = greens(SHOTS / f"focus-{scene}-0.png")
+    stops = sorted(SHOTS.glob(f"focus-{scene}-[1-9]*.png"))
+    assert len(stops) >= 5, f"Tab hardly stopped in {scene}"
+    unseen += [str(stop) for stop in stops if changed_pixels(nowhere, greens(stop)) < LEAST_PIXELS]
+
+if unseen:
+    sys.exit("The focus doesn't show in " + ", ".join(unseen))

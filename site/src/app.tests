@@ -1,4 +1,4 @@
-import test_tabs { css, role }
+import test_tabs { css, role, wait }
 import ./helpers { counts, in_hand, open_flower, open_page, play, status }
 
 with test_tabs
@@ -156,6 +156,16 @@ test "a bundle can be made with the keyboard alone" {
   tab.press_in("Bundle 8 copies", "enter")
   for key in ["tab", "enter"] { tab.press(key) }
   expect in_hand(tab) == "Your rod: yellow rod, coated white, 8 of these around (yellow rod)"
+}
+
+test "a zoom button keeps the focus when it has gone as far as it can" {
+  tab = open_page()
+  for button in ["Zoom in", "Zoom out"] {
+    tab.focus(button)
+    for _ in 0..3 { tab.press("enter") }
+    wait(1s)
+    expect tab.is_visible(button) and tab.is_focused(button)
+  }
 }
 
 test "every screen fits a small phone, and a flower opens at the top" {
