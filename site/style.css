@@ -68,6 +68,10 @@ legend small {
 
 .hinted { outline: 2px dashed #ffe08a; outline-offset: 1px }
 
+/* These two are marked where the focus ring goes, so the ring has to differ from the mark. */
+.pot[aria-pressed="true"]:focus-visible { outline-offset: 6px }
+.hinted:focus-visible { outline: 3px solid #ffe08a }
+
 .eyebrow {
   font-size: 0.72rem;
   letter-spacing: 0.14em;

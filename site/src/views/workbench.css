@@ -32,7 +32,7 @@ figcaption { margin: 0; text-align: center; font: italic 1.05rem var(--font-head
 .target :global(.zoomable-frame) { border-radius: 50% }
 .target :global(:has(> button):not(.controls)) { flex-direction: row-reverse; inset: auto 0 0 auto }
 .target :global(:not(.controls) > button) { background: #352c3a }
-.target :global(button:is(:disabled, [aria-disabled="true"])) { visibility: hidden }
+.target :global(button:is(:disabled, [aria-disabled="true"]):not(:focus-visible)) { visibility: hidden }
 
 .rack { grid-area: rack; display: grid; gap: 6px; align-content: start }
 [role="status"] { margin: 0; min-height: 1.5em; color: var(--ember) }
