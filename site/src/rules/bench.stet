@@ -90,7 +90,8 @@ pub fn Bench.grade(self) -> Grade? {
     grade.stars == stars_earned(level, @spent)
   }
 
-  // Nobody who slipped or took a hint is told that it can't be done in fewer.
+  // Nobody who slipped or took a hint since they last started over is told that it can't be done in
+  // fewer.
   claim if result is some(grade) { (grade == :flawless) == (@spent == @rack.steps()) }
 
   level = try @level

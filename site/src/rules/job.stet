@@ -16,11 +16,15 @@ pub fn Job.fresh_bench(self) -> Bench {
 
 // The first flower that hasn't been matched.
 pub fn first(scores: Scores) -> Job {
+  claim if result is :wild(number) { number == wildflowers_matched(scores) }
+
   :pattern(scores.first_unmatched(book.levels) else return next_wild(scores))
 }
 
 // The book is followed page by page, and the wildflowers come after it.
 pub fn Job.next(self, scores: Scores) -> Job {
+  claim if result is :wild(number) { number == wildflowers_matched(scores) }
+
   if self is :pattern(number) and number + 1 < book.levels.size { return :pattern(number + 1) }
   next_wild(scores)
 }

@@ -58,6 +58,9 @@ pub fn Tray.keep(edit self, name: Str, rack: Rack) {
 pub fn Tray.keep_own(edit self, rack: Rack) {
   claim @holds(rack) and @canes[..old @canes.size] == old @canes
   claim @canes.size == old @canes.size + (if (old self).holds(rack) { 0 } else { 1 })
+  claim every added in @canes[old @canes.size..] {
+    added.rod() == some(rack.in_hand()) and added.is_set
+  }
 
   title = "My flower"
   @keep("{title} {@canes.count(cane => cane.name.starts_with(title)) + 1}", rack)
