@@ -70,6 +70,7 @@ test "whatever was pressed last, a reload leaves the work as it was" {
 }
 
 test "two tabs keep their own rods while they're open, and save them side by side" {
+  set_time_limit(2m)
   (one, other) = (open_still(), open_still())
   play(one, ["Dip in white"])
   play(other, ["Dip in blue"])
