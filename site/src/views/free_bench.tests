@@ -1,5 +1,5 @@
-import test_tabs { css, role }
-import ../helpers { in_hand, open_flower, open_page, play, status }
+import test_tabs { BrowserTab, css, role }
+import ../helpers { counts, in_hand, open_flower, open_page, open_still, play, status }
 
 with test_tabs
 
@@ -49,4 +49,37 @@ test "the most intricate rod that can be made is still painted" {
   tab.click(keep)
   expect tab.count(css("#rack li")) == 15 and tab.is_disabled("Dip in red")
   expect tab.is_visible(role(:img, "A paperweight of 1 rod"))
+}
+
+const design =
+  "Your rod: yellow rod, coated red, pinched to 5 points, 6 of these around (yellow rod)"
+
+fn clear_a_design() -> BrowserTab {
+  tab = open_still()
+  open_flower(tab, "Free bench")
+  play(tab, ["Dip in red", "Pinch to 5 points", "Bundle 6 copies", "Around rod 1", "Start over"])
+  tab
+}
+
+test "Undo brings back the rod that Start over cleared, with its own core and its whole rack" {
+  tab = clear_a_design()
+  expect status(tab) == "You have a plain yellow rod. Undo brings back the one that you cleared."
+  tab.click("Start from green")
+  tab.reload()
+  open_flower(tab, "Free bench")
+  expect status(tab) == "You have a plain green rod. Undo brings back the one that you cleared."
+  tab.click("Undo")
+  expect in_hand(tab) == design and tab.count(css("#rack li")) == 4
+  expect status(tab) == "Back to rod 4."
+  tab.click("Undo")
+  expect in_hand(tab) == "Your rod: yellow rod, coated red, pinched to 5 points"
+}
+
+test "a cleared rod is gone after the next move, and at once at a flower" {
+  tab = clear_a_design()
+  play(tab, ["Dip in blue", "Undo"])
+  expect in_hand(tab) == "Your rod: yellow rod" and tab.is_disabled("Undo")
+  open_flower(tab, "Bullseye")
+  play(tab, ["Dip in white", "Start over"])
+  expect counts(tab) == ["0", "4"] and tab.is_disabled("Undo")
 }
