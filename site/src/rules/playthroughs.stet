@@ -3,6 +3,7 @@
 import ./bench { Bench }
 import ./level { Level }
 import ./rack { moves_decide_the_rod }
+import ./shelf { Shelf }
 
 // The count can always be beaten, since the bench takes the solution's moves one by one.
 pub fn play_the_solution(level: Level) -> Bench {
@@ -17,6 +18,19 @@ pub fn play_the_solution(level: Level) -> Bench {
     if not bench.make(move) { panic("the bench takes each move of the solution") }
   }
 
+  bench
+}
+
+// No design is lost to Start over at the free bench, even if the player leaves before pressing Undo.
+pub fn start_over_by_mistake(design: Bench, edit shelf: Shelf) -> Bench? {
+  require design.level is none and design.rack.steps() > 0
+  claim result is some(bench) and bench.rack == design.rack
+
+  var bench = design
+  bench.start_over()
+  shelf.put(bench)
+  bench = try shelf.bench_for(none)
+  bench.undo()
   bench
 }
 

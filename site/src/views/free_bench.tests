@@ -83,3 +83,41 @@ test "a cleared rod is gone after the next move, and at once at a flower" {
   play(tab, ["Dip in white", "Start over"])
   expect counts(tab) == ["0", "4"] and tab.is_disabled("Undo")
 }
+
+type Meanwhile = other_cores | other_screens | other_flower | reload | other_tab
+
+test "nothing but a move at the free bench keeps Undo from bringing back a cleared rod" {
+  set_time_limit(4m)
+  tab = clear_a_design()
+  for meanwhile in Meanwhile.all {
+    match meanwhile {
+      :other_cores => play(tab, ["Start from pink", "Start from yellow", "Start from aqua"])
+      :other_screens => play(tab, ["Paperweight", "Pattern book", "Bench"])
+      :other_flower => {
+        open_flower(tab, "Daisy")
+        play(tab, ["Dip in pink", "Hint", "Start over"])
+      }
+      :reload => tab.reload()
+      :other_tab => {
+        other = open_still()
+        open_flower(other, "Free bench")
+        other.click("Dip in blue")
+      }
+    }
+
+    open_flower(tab, "Free bench")
+    tab.press("ctrl+z")
+    expect in_hand(tab) == design and tab.count(css("#rack li")) == 4
+    tab.click("Start over")
+  }
+}
+
+test "any move ends the chance to bring a rod back, and a second Start over doesn't renew it" {
+  tab = clear_a_design()
+  tab.click(each("Dip in yellow", "Pinch to 4 points"))
+  if tab.is_enabled("Undo") { tab.click("Undo") }
+  tab.click("Start over")
+  tab.reload()
+  open_flower(tab, "Free bench")
+  expect status(tab) == "You have a plain yellow rod." and tab.is_disabled("Undo")
+}
