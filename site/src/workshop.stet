@@ -32,7 +32,7 @@ pub live hinted_move: Move? = if @bench.hint() is some(:make(move)) { move } els
 pub live can_keep = @job == :free and @bench.rack.steps() > 0 and @cut is none
 
 pub fn open(chosen: Job) {
-  if @bench.spent > 0 and not @bench.is_matched() { @set_aside[@job] = @bench }
+  if @bench.is_unfinished() { @set_aside[@job] = @bench }
   @job = chosen
   @bench = @set_aside.swap_remove(chosen) else saved_bench(chosen)
   tidy_up()
@@ -104,8 +104,7 @@ pub fn start_over() {
 }
 
 pub fn choose_core(color: Color) {
-  if @job != :free or @bench.rack.steps() > 0 { return }
-  @bench = Bench.free(color)
+  @bench.choose_core(color)
   save_and_tidy_up()
 }
 

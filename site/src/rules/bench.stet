@@ -8,11 +8,12 @@ import ./rack { Move, Rack, a_rod_has_one_recipe }
 must only panic explicitly
 
 // `spent` counts every move, including those that were undone or that changed nothing, and every
-// hint.
+// hint. `cleared` is the rack that Start over took off the free bench, which Undo can bring back.
 pub type Bench {
   pub readonly level: Level?,
   pub readonly rack: Rack,
   pub readonly spent: Int,
+  pub readonly cleared: Rack? = none,
   has_hint: Bool = false,
 }
   claim @spent >= @rack.steps()
@@ -22,6 +23,12 @@ pub type Bench {
   // A matched rod is never worked further.
   claim if @level is some(level) {
     every place in 0..@rack.steps() { @rack.rods[place] != level.target() }
+  }
+  claim if @cleared is some(rack) {
+    @level is none
+      and @spent == 0
+      and rack.steps() > 0
+      and every move in rack.moves { all_tools.offer(move) }
   }
 
 fn tools_of(level: Level?) -> Tools { level?.tools else all_tools }
@@ -39,11 +46,21 @@ pub fn Bench.free(core: Color) -> Bench {
 }
 
 // What's saved of an unfinished rod.
-pub data Draft { core: Color, moves: List<Move>, spent: Int, has_hint: Bool }
+pub data Draft {
+  core: Color,
+  moves: List<Move>,
+  spent: Int,
+  has_hint: Bool,
+  cleared: Recipe? = none,
+}
+
+pub data Recipe { core: Color, moves: List<Move> }
 pub Draft is Json
+pub Recipe is Json
 
 pub fn Bench.draft(self) -> Draft {
-  Draft { core: @rack.core, moves: @rack.moves, spent: @spent, has_hint: @has_hint }
+  cleared = @cleared.map(rack => Recipe { core: rack.core, moves: rack.moves })
+  Draft { core: @rack.core, moves: @rack.moves, spent: @spent, has_hint: @has_hint, cleared }
 }
 
 // Returns none if the draft has been damaged, so that it isn't unfinished work on this level.
@@ -63,7 +80,15 @@ pub fn Bench.resume(level: Level?, draft: Draft) -> Bench? {
     return none
   }
 
-  Bench { level, rack, spent: draft.spent, has_hint: draft.has_hint }
+  var bench = Bench { level, rack, spent: draft.spent, has_hint: draft.has_hint }
+  if draft.cleared is some(recipe) {
+    cleared = try Rack.replay(recipe.core, recipe.moves)
+    if level is not none or draft.spent > 0 or cleared.steps() == 0 { return none }
+    if not cleared.moves.all(move => all_tools.offer(move)) { return none }
+    bench.cleared = cleared
+  }
+
+  bench
 }
 
 pub fn Bench.tools(self) -> Tools {
@@ -109,7 +134,7 @@ pub fn Bench.make(edit self, move: Move) -> Bool {
   claim result == old (not @is_matched() and @tools().offer(move) and @rack.allows(move))
   claim if result { @spent == old @spent + 1 } else { self == old self }
   claim @level == old @level
-  claim if result { @hint() is none }
+  claim if result { @hint() is none and @cleared is none }
 
   // The move that's asked for is the one that's made, unless it's a coat that melts in.
   claim if result {
@@ -121,36 +146,69 @@ pub fn Bench.make(edit self, move: Move) -> Bool {
   @rack.make(move)
   @spent += 1
   @has_hint = false
+  @cleared = none
   true
 }
 
 pub fn Bench.can_undo(self) -> Bool {
   // There's always a way back to the plain rod, until the target is matched.
-  claim result == (@rack.in_hand() is not :plain(_) and not @is_matched())
+  claim result == (@cleared is not none or (@rack.in_hand() is not :plain(_) and not @is_matched()))
 
-  @rack.steps() > 0 and not @is_matched()
+  @cleared is not none or (@rack.steps() > 0 and not @is_matched())
 }
 
 // This brings back the earlier rod, but not the move that was spent.
 pub fn Bench.undo(edit self) {
-  claim @spent == old @spent and @level == old @level
+  claim @level == old @level and @cleared is none
+  claim if old @cleared is none { @spent == old @spent } else { @spent > old @spent }
   claim (@hint() is none) == (old @hint() is none)
-  claim if (old self).can_undo() {
+  claim if old @cleared is some(cleared) {
+    @rack == cleared
+  } else if (old self).can_undo() {
     @rack.rods == (old @rack.rods)[..old @rack.steps()]
   } else {
     self == old self
   }
 
-  if @can_undo() { @rack.step_back() }
+  if @cleared.take() is some(cleared) {
+    @rack = cleared
+    @spent = @rack.steps()
+  } else if @can_undo() {
+    @rack.step_back()
+  }
 }
 
 pub fn Bench.start_over(edit self) {
   claim @spent == 0 and @rack.steps() == 0
   claim @rack.core == old @rack.core and @level == old @level
 
+  // A plain rod is left as it was, so there's nothing new to bring back.
+  claim @cleared
+    == if @level is none and old @rack.steps() > 0 { some(old @rack) } else { old @cleared }
+
+  if @level is none and @rack.steps() > 0 { @cleared = @rack }
   @rack = Rack(@rack.core)
   @spent = 0
   @has_hint = false
+}
+
+// Only a plain rod at the free bench can be swapped for another.
+pub fn Bench.choose_core(edit self, core: Color) {
+  claim @cleared == old @cleared and @level == old @level
+  claim if @level is none and old @rack.steps() == 0 {
+    @rack.rods == [:plain(core)] and @spent == 0
+  } else {
+    self == old self
+  }
+
+  if @level is none and @rack.steps() == 0 {
+    self = Bench { ..Bench.free(core), cleared: @cleared }
+  }
+}
+
+// Whether there's anything here to come back to.
+pub fn Bench.is_unfinished(self) -> Bool {
+  (@spent > 0 or @cleared is not none) and not @is_matched()
 }
 
 pub fn Bench.can_buy_hint(self) -> Bool {

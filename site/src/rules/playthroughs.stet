@@ -1,6 +1,7 @@
 // Whole attempts at a level, which are here to be proved. The page never runs them. Each uses only
 // the calls that the page makes, and its claims hold for every level that could be built.
 import ./bench { Bench }
+import ./glass { Color }
 import ./level { Level }
 import ./rack { moves_decide_the_rod }
 import ./shelf { Shelf }
@@ -21,13 +22,15 @@ pub fn play_the_solution(level: Level) -> Bench {
   bench
 }
 
-// No design is lost to Start over at the free bench, even if the player leaves before pressing Undo.
-pub fn start_over_by_mistake(design: Bench, edit shelf: Shelf) -> Bench? {
+// No design is lost to Start over at the free bench, even if the player tries other cores, and
+// leaves before pressing Undo.
+pub fn start_over_by_mistake(design: Bench, cores: [Color], edit shelf: Shelf) -> Bench? {
   require design.level is none and design.rack.steps() > 0
   claim result is some(bench) and bench.rack == design.rack
 
   var bench = design
   bench.start_over()
+  for core in cores { bench.choose_core(core) }
   shelf.put(bench)
   bench = try shelf.bench_for(none)
   bench.undo()

@@ -1,4 +1,5 @@
 import ./book
+import ./rack { Rack }
 
 fn daisy_from(draft: Str) -> Bench? {
   json.decode<Shelf>(`{"flowers":{"Daisy":` + draft + `}}`).bench_for(book.levels[2])
@@ -24,4 +25,21 @@ test "a draft that couldn't have been left at this flower is passed over" {
       `{"core":"yellow","moves":[` + solution + `,{"dip":"pink"}],"spent":4,"has_hint":false}`,
     )
   ) is none
+}
+
+fn plain_draft(spent: Int, cleared_moves: Str) -> Text {
+  `{"core":"yellow","moves":[],"has_hint":false,"spent":`
+    + "{spent}"
+    + `,"cleared":{"core":"blue","moves":[`
+    + cleared_moves
+    + `]}}`
+}
+
+fn free_from(draft: Str) -> Bench? { json.decode<Shelf>(`{"free":` + draft + `}`).bench_for(none) }
+
+test "a cleared rod is read back only if Start over could have left it there" {
+  dip = `{"dip":"white"}`
+  expect free_from(plain_draft(0, dip))?.cleared == Rack.replay(:blue, [:dip(:white)])
+  expect daisy_from(plain_draft(0, dip)) is none and free_from(plain_draft(1, dip)) is none
+  expect free_from(plain_draft(0, each("", `{"pinch":7}`, `{"bundle":[8,0]}`))) is none
 }

@@ -12,7 +12,16 @@ pub fn status() -> Text {
   if bench.is_matched() { return "It's a match!" }
   if bench.hint() is some(hint) { return "Hint: {advice(hint)}." }
   if bench.rack.steps() == most_steps { return "The rod is drawn as fine as it will go." }
-  if bench.spent == 0 { return "You have a plain {bench.rack.core.name} rod." }
+  if bench.spent == 0 {
+    way_back = if bench.cleared is none {
+      ""
+    } else {
+      " Undo brings back the one that you cleared."
+    }
+
+    return "You have a plain {bench.rack.core.name} rod.{way_back}"
+  }
+
   if bench.level is some(level) and bench.rack.steps() >= level.fewest_moves() {
     return "{workshop.remark} This can't become the target now, so undo or take a hint.".trim()
   }
