@@ -1,5 +1,5 @@
 import test_tabs { BrowserTab, css, role }
-import ../helpers { counts, crossings, glass_at, in_hand, open_flower, open_page, play }
+import ../helpers { counts, crossings, glass_at, in_hand, open_flower, open_page, open_still, play }
 
 with test_tabs
 
@@ -113,4 +113,40 @@ test "a match still shows when the browser has no room to save it" {
   expect tab.screen().contains("Your changes couldn't be saved on this device.")
   tab.click("Next flower")
   expect tab.texts(css("h2")) == ["Periwinkle"]
+}
+
+// Each matched wildflower on this page of the book, as its name and the line under its stars.
+fn matched_wildflowers(tab: BrowserTab) -> List<Text> {
+  tab.texts(css("main section :is(strong, small)")).chunks(2).map(pair => pair.join(": "))
+}
+
+test "a matched wildflower stays in the book, and can be made again for a better score" {
+  set_time_limit(2m)
+  rest = [
+    "Pinch to 4 points", "Dip in blue", "Dip in aqua", "Bundle 8 copies", "Around rod 2",
+    "Dip in green",
+  ]
+  tab = open_still()
+  open_flower(tab, "Wildflower 1")
+  play(tab, ["Hint", "Dip in pink"])
+  play(tab, rest)
+  tab.click("Pattern book")
+  expect tab.is_visible("Wildflower 2") and tab.is_visible("0 of 16 matched · 0 of 48 stars")
+  expect matched_wildflowers(tab) == ["Wildflower 1: Best 7 · 8 to beat"]
+  expect tab.attribute(css("main section .stars"), "aria-label") == "2 of 3 stars"
+
+  open_flower(tab, "Wildflower 1")
+  tab.click("Dip in pink")
+  open_flower(tab, "Daisy")
+  tab.reload()
+  open_flower(tab, "Wildflower 1")
+  expect in_hand(tab) == "Your rod: violet rod, coated pink" and counts(tab) == ["1", "8"]
+  play(tab, rest)
+  tab.click("Next flower")
+  expect tab.texts(css("h2")) == ["Wildflower 2"]
+  tab.click("Pattern book")
+  expect matched_wildflowers(tab) == ["Wildflower 1: Best 6 · 8 to beat"]
+  expect tab.attribute(css("main section .stars"), "aria-label") == "3 of 3 stars"
+  tab.click("Paperweight")
+  expect tab.count(css(".tray button")) == 1 and tab.is_visible("Wildflower 1")
 }
