@@ -1,5 +1,7 @@
+import json
 import test_tabs { BrowserTab, css, role }
 import ../helpers { counts, crossings, glass_at, in_hand, open_flower, open_page, open_still, play }
+import ../rules/scores { Scores }
 
 with test_tabs
 
@@ -149,4 +151,43 @@ test "a matched wildflower stays in the book, and can be made again for a better
   expect tab.attribute(css("main section .stars"), "aria-label") == "3 of 3 stars"
   tab.click("Paperweight")
   expect tab.count(css(".tray button")) == 1 and tab.is_visible("Wildflower 1")
+}
+
+test "every matched wildflower is listed once with its own best, and opens, whichever they are" {
+  set_time_limit(4m)
+
+  // A score that can't be read leaves a gap, and scores needn't have been saved in order.
+  (numbers, first_unmatched): (List<Int>, Int) = each(
+    ([], 1),
+    ([10, 2, 1000, 9], 1),
+    (List.filled_by(24, at => at + 1), 25),
+    (List.filled_by(26, at => at + 1).filter(number => number != 7), 7),
+  )
+  var best = Map.of(numbers, number => ("Wildflower {number}", 7 + number % 5))
+  for name in ["Daisy", "Wildflower 0", "Wildflower 03", "Wildflower -1", "Wildflower"] {
+    best[name] = 30
+  }
+
+  tab = open_still()
+  tab.store(:local, "scores", json.encode(Scores { best }))
+  tab.click("Pattern book")
+  expect tab.is_visible("1 of 16 matched · 1 of 48 stars")
+  expect tab.is_visible("Matched wildflowers") == not numbers.is_empty()
+  var listed = matched_wildflowers(tab)
+  while tab.is_visible("Next page") and tab.is_enabled("Next page") {
+    tab.click("Next page")
+    listed += matched_wildflowers(tab)
+  }
+
+  expect listed.map(line => Text(line.cut_text(" · ").0))
+    == numbers.sorted().reversed().map(number => "Wildflower {number}: Best {7 + number % 5}")
+
+  // A worse attempt changes no score, and leads on to the first wildflower that isn't matched.
+  lowest = numbers.min() else return
+  tab.click(css(".pattern strong", text: "Wildflower {lowest}"))
+  expect tab.texts(css("h2")) == ["Wildflower {lowest}"]
+  follow_hints(tab)
+  expect tab.stored(:local, "scores") == json.encode(Scores { best })
+  tab.click("Next flower")
+  expect tab.texts(css("h2")) == ["Wildflower {first_unmatched}"]
 }
