@@ -7,6 +7,8 @@ import ./wildflower
 pub type Job = pattern(number: Size) | wild(number: Size) | free
 
 pub fn Job.fresh_bench(self) -> Bench {
+  claim if self is :wild(number) { result.level?.name == wildflower.name(number) }
+
   match self {
     :pattern(number) => Bench.for_level(book.levels[number])
     :wild(number) => Bench.for_level(wildflower.level(number))
@@ -24,6 +26,7 @@ pub fn first(scores: Scores) -> Job {
 // The book is followed page by page, and the wildflowers come after it.
 pub fn Job.next(self, scores: Scores) -> Job {
   claim if result is :wild(number) { number == wildflowers_matched(scores) }
+  claim if self is :wild(_) { result is :wild(_) }
 
   if self is :pattern(number) and number + 1 < book.levels.size { return :pattern(number + 1) }
   next_wild(scores)
@@ -39,4 +42,17 @@ pub fn wildflowers_matched(scores: Scores) -> Size {
   var count: Size = 0
   while scores.best.has(wildflower.name(count)) { count += 1 }
   count
+}
+
+// Every wildflower that has a score, highest number first. A score that couldn't be read leaves a
+// gap, so these may go on past the first that's unmatched.
+pub fn scored_wildflowers(scores: Scores) -> List<Size> {
+  claim every number: Size {
+    result.has(number) == scores.best.has(wildflower.name(number))
+  }
+
+  claim every at in 1..result.size { result[at - 1] > result[at] }
+
+  numbers = Set.of(scores.best.keys().filter_map(name => wildflower.number_of(name)))
+  numbers.keys().sorted().reversed()
 }

@@ -20,3 +20,12 @@ test "each job's bench has that job's flower" {
     job => job.fresh_bench().level?.name else "nothing"
   ) == ["Bullseye", "Millefiori", "Wildflower 1", "Wildflower 42", "nothing"]
 }
+
+test "the scored wildflowers are in order of number, with no other flower among them" {
+  names: List<Text> = [
+    "Wildflower 9", "Daisy", "Wildflower 10", "Wildflower 1", "Wildflower 02", "Wildflower 0",
+  ]
+  expect scored_wildflowers(having_matched(names)) == [9, 8, 0]
+  expect scored_wildflowers(having_matched(["Wildflower {Int.min_value()}", "Wildflower +2"]))
+    .is_empty()
+}

@@ -20,6 +20,16 @@ const habits: List<List<Stage>> = [
 
 pub fn name(number: Size) -> Text { "Wildflower {number + 1}" }
 
+// Returns none if that isn't a wildflower's name.
+pub fn number_of(flower: Str) -> Size? {
+  claim every number: Size { (result == some(number)) == (flower == name(number)) }
+
+  shown = try (try flower.strip_prefix("Wildflower ")).to_int()
+  if shown < 1 { return none }
+  number = try Size.of(shown - 1)
+  if name(number) == flower { number } else { none }
+}
+
 // Scores are saved under a flower's name, so no two may share one.
 pub proof fn each_has_its_own_name(one: Size, other: Size) {
   claim (name(one) == name(other)) == (one == other)

@@ -7,6 +7,10 @@ ul {
   list-style: none;
 }
 
+section { display: flex; flex-wrap: wrap; gap: 0 24px; align-items: center; justify-content: space-between; margin-top: 32px }
+section ul { width: 100% }
+h3 { margin: 0; font-size: 1.5rem }
+
 li { display: grid; margin: 0 }
 
 .pattern {

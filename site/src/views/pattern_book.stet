@@ -1,5 +1,6 @@
 // Every target, with the player's best result on each.
 import icons { Icon }
+import extra/data_table/pagination { Pagination }
 import ../rules/book
 import ../rules/job
 import ../rules/level { Level }
@@ -8,6 +9,9 @@ import ../saved
 import ../workshop
 import ./outcome { Stars }
 import ./pictures { Slice }
+
+// Painting a slice takes a while, so the book only shows this many matched wildflowers at once.
+const wildflowers_a_page = 12
 
 pub view PatternBook() {
   live matched = book.levels.count(level => saved.scores.grade(level) is not none)
@@ -36,6 +40,27 @@ pub view PatternBook() {
       </button>
     </li>
   </ul>
+  <MatchedWildflowers/>
+}
+
+view MatchedWildflowers() {
+  var chosen_page: Size = 1
+  live pages =
+    job.scored_wildflowers(saved.scores).chunks(wildflowers_a_page).map(part => part.list())
+  live page = min(@chosen_page, @pages.size)
+
+  if @pages.is_empty() { return }
+  <section>
+    <h3>"Matched wildflowers"</h3>
+    if @pages.size > 1 {
+      <Pagination page={@page} page_count={@pages.size} on.change={@chosen_page = value}/>
+    }
+    <ul>
+      for number in @pages[@page - 1] {
+        <li><Pattern level={wildflower.level(number)} on.click={workshop.open(:wild(number))}/></li>
+      }
+    </ul>
+  </section>
 }
 
 view Pattern(level: Level, ...button) {
