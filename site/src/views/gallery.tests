@@ -204,3 +204,47 @@ test "a rod that's asked for is in the paperweight, whatever became of it, and n
     == before.canes.filter(cane => cane.moves != bullseye.moves)
   expect after.canes.count(cane => cane.moves == bullseye.moves) == 1
 }
+
+fn open_with_own_rods(count: Size, taken_out: [Int] = []) -> BrowserTab {
+  var tray = Tray {}
+  for rack in two_color_racks()[..count] { tray.keep_own(rack) }
+  for number in taken_out { tray.set(number - 1, false) }
+  tab = open_still()
+  tab.store(:local, "tray", json.encode(tray))
+  tab.click("Paperweight")
+  tab
+}
+
+fn saved_tray(tab: BrowserTab) -> Tray { json.decode<Tray>(tab.stored(:local, "tray") else "") }
+
+// The numbers of the rods, in the order that the tray shows them, and whether each looks chosen.
+fn on_show(tab: BrowserTab) -> List<(Int, Bool)> {
+  tab.screen().split_text("[My flower ").list()[1..].map(rest => {
+    (number, state) = rest.cut(']').0.cut(',')
+    (number.to_int() else panic("it's numbered"), state == " on")
+  })
+}
+
+fn without_seats(tab: BrowserTab) -> List<Int> {
+  on_show(tab).filter(rod => not rod.1).map(rod => rod.0)
+}
+
+test "a rod that's crowded out doesn't look chosen, and a press gives it a seat" {
+  set_time_limit(2m)
+  tab = open_with_own_rods(50)
+  expect without_seats(tab) == [1, 2] and on_show(tab).size == 50
+  tab.press_in("My flower 1", "enter")
+  expect without_seats(tab) == [2, 3] and on_show(tab)[49..] == [(1, true)]
+  expect tab.is_focused("My flower 1") and glass_in_middle(tab) == "white"
+  tab.click("My flower 50")
+  expect without_seats(tab) == [2, 50] and on_show(tab).size == 50
+}
+
+test "a rod that's pressed twice keeps its place, and the paperweight is as it was" {
+  tab = open_with_own_rods(3)
+  before = fingerprint(tab)
+  tab.click("My flower 1")
+  expect on_show(tab) == [(1, false), (2, true), (3, true)] and fingerprint(tab) != before
+  tab.click("My flower 1")
+  expect on_show(tab) == [(1, true), (2, true), (3, true)] and fingerprint(tab) == before
+}
