@@ -248,3 +248,42 @@ test "a rod that's pressed twice keeps its place, and the paperweight is as it w
   tab.click("My flower 1")
   expect on_show(tab) == [(1, true), (2, true), (3, true)] and fingerprint(tab) == before
 }
+
+// A plain model of the tray, which follows README.md. Rods go by their numbers, oldest first.
+data Model { order: List<Int>, taken_out: List<Int> }
+
+fn Model.seated(self) -> List<Int> {
+  var seated = List<Int>()
+  for number in @order.reversed() {
+    if seated.size < 48 and not @taken_out.has(number) { seated.push(number) }
+  }
+
+  seated
+}
+
+fn Model.press(edit self, number: Int) {
+  if @seated().has(number) { return @taken_out.push(number) }
+  @taken_out.retain(other => other != number)
+  if @seated().has(number) { return }
+  @order.retain(other => other != number)
+  @order.push(number)
+}
+
+test "the rods that look chosen are those in the paperweight, whichever are pressed" {
+  set_time_limit(4m)
+  racks = two_color_racks()
+  var model = Model { order: List.filled_by(52, at => at + 1), taken_out: [2, 30] }
+  tab = open_with_own_rods(52, taken_out: model.taken_out)
+  tab.click("Rearrange")
+
+  // These go in and out on both sides of the last seat, with room to spare and with none.
+  for number in [30, 4, 5, 2, 52, 6, 7, 8, 9, 10, 6, 52, 7, 8, 9, 1, 10, 3, 3, 3] {
+    tab.press_in("My flower {number}", "enter")
+    model.press(number)
+    seated = model.seated()
+    expect on_show(tab) == model.order.map(rod => (rod, seated.has(rod)))
+    expect Design {}.arrange(saved_tray(tab).set_rods())
+      == seated.map(rod => copy racks[rod - 1].in_hand())
+    expect tab.is_focused("My flower {number}")
+  }
+}
