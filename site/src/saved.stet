@@ -1,6 +1,6 @@
 // What the browser keeps between visits.
 import storage
-import ./paint/design { Design }
+import ./paint/design as designs { Design }
 import ./paint/seating { Pattern }
 import ./rules/bench { Bench }
 import ./rules/glass { Color }
@@ -8,7 +8,7 @@ import ./rules/rack { Rack }
 import ./rules/salvage
 import ./rules/scores { Scores }
 import ./rules/shelf { Shelf }
-import ./rules/tray { Tray }
+import ./rules/tray { Cane, Tray }
 
 live score_slot = storage.slot("scores", Scores {}, from_text: salvage.read_scores)
 live tray_slot = storage.slot("tray", Tray {}, from_text: salvage.read_tray)
@@ -20,6 +20,7 @@ pub live tray = @tray_slot.value
 pub live shelf = @shelf_slot.value
 pub live design = @design_slot.value
 pub live paperweight_rods = @design.arrange(@tray.set_rods())
+pub live seated = designs.seated(@tray)
 
 pub fn record_match(bench: Bench) {
   // No caller can put an unfinished rod in the tray under a flower's name.
@@ -39,7 +40,9 @@ pub fn bring_in(rack: Rack) {
   @tray_slot.change(it => current.bring_in(edit it, rack))
 }
 
-pub fn set_cane(place: Size, is_set: Bool) { @tray_slot.change(it => it.set(place, is_set)) }
+pub fn set_seat(cane: Cane, has_seat: Bool) {
+  @tray_slot.change(it => designs.set_seat(edit it, it.place_of(cane) else return, has_seat))
+}
 
 pub fn set_pattern(pattern: Pattern) { @design_slot.change(it => it.pattern = pattern) }
 

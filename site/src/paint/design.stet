@@ -3,7 +3,7 @@ import json { Json }
 import ../rules/glass { Color }
 import ../rules/rack { Rack }
 import ../rules/rod { Rod }
-import ../rules/tray { Tray }
+import ../rules/tray { Cane, Tray, each_position_has_a_place, is_shown }
 import ./seating { Pattern, most_rods }
 
 must only panic explicitly
@@ -37,4 +37,48 @@ pub fn Design.bring_in(self, edit tray: Tray, rack: Rack) {
   claim if @arrange((old tray).set_rods()).has(rack.in_hand()) { tray == old tray }
 
   if not @arrange(tray.set_rods()).has(rack.in_hand()) { tray.bring_forward(rack) }
+}
+
+// For each place in the tray, whether its rod is in the paperweight.
+pub fn seated(tray: Tray) -> List<Bool> { tray.seated(most_rods) }
+
+// However the paperweight is arranged, the rods that are marked are exactly the ones in it.
+pub proof fn the_seated_rods_are_the_paperweight(design: Design, tray: Tray) {
+  claim every place, cane in tray.canes {
+    if seated(tray)[place] {
+      cane.rod() is some(rod) and design.arrange(tray.set_rods()).has(rod)
+    }
+  }
+
+  claim every rod in design.arrange(tray.set_rods()) {
+    any place, cane in tray.canes { seated(tray)[place] and cane.rod() == some(rod) }
+  }
+
+  rods = tray.set_rods()
+  prove every position in 0..min(rods.size, 48) {
+    any place, cane in tray.canes { seated(tray)[place] and cane.rod() == some(rods[position]) }
+  } by {
+    each_position_has_a_place(tray.canes, position)
+  }
+}
+
+// Gives a rod a seat, or takes it out. It only moves in the tray if its place earns it no seat.
+pub fn set_seat(edit tray: Tray, place: Size, has_seat: Bool) {
+  require place < tray.canes.size
+  spec older = (old tray.canes)[..place]
+  spec newer = (old tray.canes)[place + 1..]
+  spec pressed = Cane { ..(old tray.canes)[place], is_set: has_seat }
+  spec keeps_place = not has_seat or (is_shown(pressed) and newer.count(is_shown) < 48)
+  claim tray.canes
+    == if keeps_place { older + [pressed] + newer } else { older + newer + [pressed] }
+
+  // The press always does what it says, and no rod is lost.
+  claim if pressed.rod() is not none {
+    seated(tray)[if keeps_place { place } else { tray.canes.size - 1 }] == has_seat
+  }
+
+  claim is_permutation(tray.canes.map(cane => cane.rod()), (old tray.canes).map(cane => cane.rod()))
+
+  tray.set(place, has_seat)
+  if has_seat and not seated(tray)[place] { tray.set_as_newest(place) }
 }

@@ -24,6 +24,15 @@ pub fn Cane.rod(self) -> Rod? {
 
 fn Cane.is_from(self, rack: Rack) -> Bool { @core == rack.core and @moves == rack.moves }
 
+// Finds a rod that another tab may have moved, or kept under another name.
+pub fn Tray.place_of(self, cane: Cane) -> Size? {
+  claim if @canes.has(cane) { result is some(place) and @canes[place] == cane }
+  claim if result is some(place) { place < @canes.size and @canes[place].rod() == cane.rod() }
+
+  if @canes.find(cane) is some(place) { return place }
+  @canes.find_where(other => other.core == cane.core and other.moves == cane.moves)
+}
+
 pub fn Tray.holds(self, rack: Rack) -> Bool {
   // A new rod is never turned away as one that's already there.
   claim if result {
@@ -85,9 +94,37 @@ pub fn Tray.bring_forward(edit self, rack: Rack) {
   claim @canes.filter(cane => not cane.is_from(rack))
     == (old @canes).filter(cane => not cane.is_from(rack))
 
-  place = @canes.find_where(cane => cane.is_from(rack)) else return
+  @set_as_newest(@canes.find_where(cane => cane.is_from(rack)) else return)
+}
+
+pub fn Tray.set_as_newest(edit self, place: Size) {
+  require place < @canes.size
+
   cane = @canes.remove(place)
   @canes.push(Cane { ..cane, is_set: true })
+}
+
+// For each place in the tray, whether its rod is among the first `room` of `set_rods`.
+pub fn Tray.seated(self, room: Size) -> List<Bool> {
+  claim result.size == @canes.size
+  claim every place, cane in @canes {
+    result[place] == (is_shown(cane) and @canes[place + 1..].count(is_shown) < room)
+  }
+
+  var seated = List.filled(@canes.size, false), taken = 0
+  for place, cane in reverse @canes {
+    invariant taken == min(room, @canes[place..].count(is_shown))
+    invariant every at, other in @canes {
+      seated[at] == (at >= place and is_shown(other) and @canes[at + 1..].count(is_shown) < room)
+    }
+
+    if taken < room and cane.is_set and cane.rod() is not none {
+      seated[place] = true
+      taken += 1
+    }
+  }
+
+  seated
 }
 
 // The newest comes first.
@@ -110,7 +147,7 @@ pub fn Tray.set_rods(self) -> List<Rod> {
   @canes.reversed().filter(cane => cane.is_set).filter_map(cane => cane.rod())
 }
 
-spec fn is_shown(cane: Cane) -> Bool { cane.is_set and cane.rod() is not none }
+pub spec fn is_shown(cane: Cane) -> Bool { cane.is_set and cane.rod() is not none }
 
 // This only names a step of the proof. No claim of `set_rods` rests on what it says.
 spec fn rods_of(canes: [Cane]) -> [Rod] {
@@ -123,4 +160,16 @@ proof fn newer_rods_come_first(older: [Cane], newer: [Cane]) {
 
 proof fn each_shown_cane_gives_one_rod(canes: [Cane]) {
   claim rods_of(canes).size == canes.count(is_shown)
+}
+
+// Each position in `set_rods` belongs to some place in the tray.
+pub proof fn each_position_has_a_place(canes: [Cane], position: Int) {
+  require 0 <= position < canes.count(is_shown)
+  claim any place, cane in canes {
+    is_shown(cane) and canes[place + 1..].count(is_shown) == position
+  }
+
+  decreases canes.size
+
+  if position < canes[1..].count(is_shown) { each_position_has_a_place(canes[1..], position) }
 }

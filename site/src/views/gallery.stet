@@ -88,14 +88,16 @@ view FinishedRods() {
   <fieldset>
     <legend>"Finished rods" <small>"Press one to take it out or put it in"</small></legend>
     <div class="tray">
-      for place, cane in saved.tray.canes key place {
+      // A press can move a rod to the end, and its button and the focus go with it.
+      for place, cane in saved.tray.canes key (cane.name, cane.core, cane.moves) {
         rod = cane.rod() else continue
+        has_seat = saved.seated[place]
         <button
           class="plain"
           aria-label={cane.name}
           data-tip={cane.name}
-          aria-pressed={cane.is_set}
-          on.click={saved.set_cane(place, not cane.is_set)}
+          aria-pressed={has_seat}
+          on.click={saved.set_seat(cane, not has_seat)}
         >
           <Slice rod={rod} pixels={128} aria-hidden="true"/>
         </button>

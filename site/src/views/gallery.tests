@@ -235,7 +235,7 @@ test "a rod that's crowded out doesn't look chosen, and a press gives it a seat"
   expect without_seats(tab) == [1, 2] and on_show(tab).size == 50
   tab.press_in("My flower 1", "enter")
   expect without_seats(tab) == [2, 3] and on_show(tab)[49..] == [(1, true)]
-  expect tab.is_focused("My flower 1") and glass_in_middle(tab) == "white"
+  expect tab.is_focused(role(:button, "My flower 1")) and glass_in_middle(tab) == "white"
   tab.click("My flower 50")
   expect without_seats(tab) == [2, 50] and on_show(tab).size == 50
 }
@@ -278,12 +278,22 @@ test "the rods that look chosen are those in the paperweight, whichever are pres
 
   // These go in and out on both sides of the last seat, with room to spare and with none.
   for number in [30, 4, 5, 2, 52, 6, 7, 8, 9, 10, 6, 52, 7, 8, 9, 1, 10, 3, 3, 3] {
-    tab.press_in("My flower {number}", "enter")
+    button = role(:button, "My flower {number}")
+    tab.press_in(button, "enter")
     model.press(number)
     seated = model.seated()
     expect on_show(tab) == model.order.map(rod => (rod, seated.has(rod)))
     expect Design {}.arrange(saved_tray(tab).set_rods())
       == seated.map(rod => copy racks[rod - 1].in_hand())
-    expect tab.is_focused("My flower {number}")
+    expect tab.is_focused(button)
   }
+}
+
+test "a press reaches its own rod, even if another tab has just moved it" {
+  tab = open_with_own_rods(3)
+  var moved = saved_tray(tab)
+  moved.set_as_newest(0)
+  tab.store(:local, "tray", json.encode(moved), is_heard: false)
+  tab.click("My flower 2")
+  expect on_show(tab) == [(2, false), (3, true), (1, true)]
 }
