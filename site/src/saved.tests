@@ -171,3 +171,19 @@ test "however an unfinished rod is spoiled, the others still wait" {
     expect in_hand(tab) == "Your rod: yellow rod, coated white"
   }
 }
+
+test "a match that couldn't be saved is saved with the next move, once there's room" {
+  set_time_limit(2m)
+  tab = open_still()
+  tab.set_storage_full(true)
+  play(tab, ["Dip in white", "Dip in blue"])
+  expect tab.screen().contains("couldn't be saved")
+  tab.set_storage_full(false)
+  play(tab, ["Next flower", "Dip in white"])
+  tab.reload()
+  expect tab.texts(css("h2")) == ["Periwinkle"] and counts(tab) == ["1", "5"]
+  tab.click("Pattern book")
+  expect tab.is_visible("1 of 16 matched · 3 of 48 stars") and tab.is_visible("Best 2 · 4 to beat")
+  tab.click("Paperweight")
+  expect tab.count(css(".tray button")) == 1 and tab.is_visible("Bullseye")
+}
