@@ -1,6 +1,6 @@
 import json
 import random
-import test_tabs { BrowserTab, css }
+import test_tabs { BrowserTab, css, open_blank_tab }
 import ./helpers { counts, in_hand, open_flower, open_still, play, status }
 
 with test_tabs
@@ -186,4 +186,67 @@ test "a match that couldn't be saved is saved with the next move, once there's r
   expect tab.is_visible("1 of 16 matched · 3 of 48 stars") and tab.is_visible("Best 2 · 4 to beat")
   tab.click("Paperweight")
   expect tab.count(css(".tray button")) == 1 and tab.is_visible("Bullseye")
+}
+
+fn all_that_is_saved(tab: BrowserTab) -> List<(Text, Text?)> {
+  tab.stored_keys(:local).sorted().map(key => (key, tab.stored(:local, key)))
+}
+
+// This changes the scores, the tray, the design and the shelf, and ends at Periwinkle.
+fn change_everything(tab: BrowserTab) {
+  play(tab, ["Dip in white", "Dip in blue", "Paperweight", "Bullseye", "Green ground", "Bench"])
+  play(tab, ["Next flower", "Dip in white"])
+}
+
+test "once there's room, any change leaves just what a browser that was never full would have" {
+  set_time_limit(4m)
+  next: List<Str> =
+    each(["Dip in violet"], ["Undo"], ["Paperweight", "Bullseye"], ["Paperweight", "Circlets"])
+  saved = ["full", "roomy"].map(browser => {
+    tab = open_blank_tab(browser: browser)
+    tab.set_frame_rate(4)
+    tab.set_reduced_motion(true)
+    tab.visit("/")
+    tab.set_storage_full(browser == "full")
+    change_everything(tab)
+    expect tab.screen().contains("couldn't be saved") == (browser == "full")
+    tab.set_storage_full(false)
+    play(tab, next)
+    expect not tab.screen().contains("couldn't be saved")
+    all_that_is_saved(tab)
+  })
+
+  expect saved[0] == saved[1] and saved[0].size == 4
+}
+
+test "what couldn't be saved is added to what another tab has saved since, and undoes none of it" {
+  set_time_limit(4m)
+  one = open_still()
+  one.set_storage_full(true)
+  change_everything(one)
+  one.set_storage_full(false)
+
+  other = open_still()
+  open_flower(other, "Daisy")
+  play(other, ["Dip in white", "Bundle 8 copies", "Around rod 1", "Dip in green", "Next flower"])
+  play(other, ["Hint", "Paperweight", "Circlets"])
+
+  // A try that fails again mustn't lose either tab's work, or count a change twice.
+  one.set_storage_full(true)
+  play(one, ["Hint"])
+  one.set_storage_full(false)
+  play(one, ["Dip in violet"])
+  expect not one.screen().contains("couldn't be saved")
+
+  later = open_still()
+  expect in_hand(later) == "Your rod: yellow rod, coated white, coated violet"
+  expect counts(later) == ["3", "5"]
+  open_flower(later, "Edelweiss")
+  expect counts(later) == ["1", "6"]
+  later.click("Pattern book")
+  expect later.is_visible("2 of 16 matched · 6 of 48 stars")
+  later.click("Paperweight")
+  expect ["Daisy", "Bullseye", "Circlets", "Green ground"].map(
+    name => later.attribute(name, "aria-pressed") else ""
+  ) == ["true", "false", "true", "true"]
 }
