@@ -1,4 +1,5 @@
 // What the browser keeps between visits.
+import json
 import storage
 import ./paint/design as designs { Design }
 import ./paint/seating { Pattern }
@@ -9,11 +10,31 @@ import ./rules/salvage
 import ./rules/scores { Scores }
 import ./rules/shelf { Shelf }
 import ./rules/tray { Cane, Tray }
+import ./saver { saver }
 
 live score_slot = storage.slot("scores", Scores {}, from_text: salvage.read_scores)
 live tray_slot = storage.slot("tray", Tray {}, from_text: salvage.read_tray)
 live shelf_slot = storage.slot("shelf", Shelf {}, from_text: salvage.read_shelf)
 live design_slot = storage.slot("design", Design {})
+
+// Every change goes through one of these. The slots are made above, since Stet only checks what's
+// saved under a key that's written in the call.
+live score_saver =
+  saver(@score_slot, "scores", Scores {}, from_text: salvage.read_scores, on.change: catch_up())
+
+live tray_saver =
+  saver(@tray_slot, "tray", Tray {}, from_text: salvage.read_tray, on.change: catch_up())
+
+live shelf_saver =
+  saver(@shelf_slot, "shelf", Shelf {}, from_text: salvage.read_shelf, on.change: catch_up())
+
+live design_saver = saver(
+  @design_slot,
+  "design",
+  Design {},
+  from_text: json.try_decode<Design>,
+  on.change: catch_up(),
+)
 
 pub live scores = @score_slot.value
 pub live tray = @tray_slot.value
@@ -27,25 +48,32 @@ pub fn record_match(bench: Bench) {
   proved require bench.is_matched()
 
   level = bench.level else return
-  @score_slot.change(it => it.record(bench))
-  @tray_slot.change(it => it.keep(level.name, bench.rack))
+  @score_saver.change(Scores.record(_, bench))
+  @tray_saver.change(Tray.keep(_, level.name, bench.rack))
 }
 
-pub fn shelve(bench: Bench) { @shelf_slot.change(it => it.put(bench)) }
+pub fn shelve(bench: Bench) { @shelf_saver.change(Shelf.put(_, bench)) }
 
-pub fn keep_own(rack: Rack) { @tray_slot.change(it => it.keep_own(rack)) }
+pub fn keep_own(rack: Rack) { @tray_saver.change(Tray.keep_own(_, rack)) }
 
-pub fn bring_in(rack: Rack) {
-  current = @design
-  @tray_slot.change(it => current.bring_in(edit it, rack))
+pub fn bring_in(rack: Rack) { @tray_saver.change(Design.bring_in(@design, _, rack)) }
+
+pub fn set_seat(cane: Cane, has_seat: Bool) { @tray_saver.change(seat_cane(_, cane, has_seat)) }
+
+fn seat_cane(edit tray: Tray, cane: Cane, has_seat: Bool) {
+  designs.set_seat(edit tray, tray.place_of(cane) else return, has_seat)
 }
 
-pub fn set_seat(cane: Cane, has_seat: Bool) {
-  @tray_slot.change(it => designs.set_seat(edit it, it.place_of(cane) else return, has_seat))
+pub fn set_pattern(pattern: Pattern) { @design_saver.change(Design.set_pattern(_, pattern)) }
+
+pub fn set_ground(color: Color) { @design_saver.change(Design.set_ground(_, color)) }
+
+pub fn rearrange() { @design_saver.change(Design.rearrange(_)) }
+
+// Each change also saves whatever couldn't be saved before, if there's room now.
+fn catch_up() {
+  @score_saver.catch_up()
+  @tray_saver.catch_up()
+  @shelf_saver.catch_up()
+  @design_saver.catch_up()
 }
-
-pub fn set_pattern(pattern: Pattern) { @design_slot.change(it => it.pattern = pattern) }
-
-pub fn set_ground(color: Color) { @design_slot.change(it => it.ground = color) }
-
-pub fn rearrange() { @design_slot.change(it => it.shift += 1) }

@@ -250,3 +250,14 @@ test "what couldn't be saved is added to what another tab has saved since, and u
     name => later.attribute(name, "aria-pressed") else ""
   ) == ["true", "false", "true", "true"]
 }
+
+test "text that can't be read is still set aside by a save that comes late" {
+  tab = open_still()
+  tab.store(:local, "scores", "[oops")
+  tab.set_storage_full(true)
+  play(tab, ["Dip in white", "Dip in blue"])
+  tab.set_storage_full(false)
+  tab.click("Make it again")
+  expect tab.stored(:local, "scores") == `{"best":{"Bullseye":2}}`
+  expect tab.stored(:local, "scores.unread") == "[oops"
+}

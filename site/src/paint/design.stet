@@ -12,6 +12,12 @@ must only panic explicitly
 pub data Design { pattern: Pattern = :rings, ground: Color = :blue, shift: Size = 0 }
 pub Design is Json
 
+pub fn Design.set_pattern(edit self, pattern: Pattern) { @pattern = pattern }
+
+pub fn Design.set_ground(edit self, color: Color) { @ground = color }
+
+pub fn Design.rearrange(edit self) { @shift += 1 }
+
 // As many of the rods as there's room for, with the one for the middle first.
 pub fn Design.arrange(self, rods: [Rod]) -> List<Rod> {
   claim result.size == min(rods.size, most_rods)
