@@ -8,18 +8,28 @@ LEAST_PIXELS = 100
 
 SHOTS = pathlib.Path("tmp/screenshots")
 
-# The buttons that lead to each scene. Between them they have every way that a control is marked.
+
+def click(*buttons):
+    return [f"tab.click({button})" for button in buttons]
+
+
+def on_target(*keys):
+    return [f'tab.press_in("The target", "{key}"); wait(1s)' for key in keys]
+
+
+# The steps that lead to each scene. Between them they have every way that a control is marked.
 SCENES = {
-    "hinted-tool": ['"Hint"'],
-    "hinted-undo": ['"Dip in blue"', '"Hint"'],
-    "result": ['"Dip in white"', '"Dip in blue"'],
-    "free-bench": ['"Pattern book"', 'css("strong", text: "Free bench")'],
-    "paperweight": ['"Dip in white"', '"Dip in blue"', '"Paperweight"'],
+    "hinted-tool": click('"Hint"'),
+    "hinted-undo": click('"Dip in blue"', '"Hint"'),
+    "result": click('"Dip in white"', '"Dip in blue"'),
+    "free-bench": click('"Pattern book"', 'css("strong", text: "Free bench")'),
+    "paperweight": click('"Dip in white"', '"Dip in blue"', '"Paperweight"'),
+    "zoomed-twice": on_target("+", "+"),
 }
 
 # A click on the title takes the focus away, and Tab then starts from the top.
 STEPS = """tab = open_blank_tab(); tab.set_reduced_motion(true); tab.resize(1000, 900); tab.visit("/"); \
-{clicks}; tab.click(css("h1")); tab.screenshot("focus-{scene}-0"); \
+{lead}; tab.click(css("h1")); tab.screenshot("focus-{scene}-0"); \
 for stop in 1..50 {{ tab.press("tab"); if tab.count(css(":focus")) == 0 {{ break }}; \
 tab.screenshot("focus-{scene}-{{stop}}") }}
 """
@@ -65,10 +75,7 @@ def changed_pixels(before, after):
 for old in SHOTS.glob("focus-*.png"):
     old.unlink()
 
-steps = "".join(
-    STEPS.format(scene=scene, clicks="; ".join(f"tab.click({button})" for button in buttons))
-    for scene, buttons in SCENES.items()
-)
+steps = "".join(STEPS.format(scene=scene, lead="; ".join(lead)) for scene, lead in SCENES.items())
 subprocess.run(
     ["stet", "eval", "site/src/app.stet"],
     input=steps, text=True, check=True, stdout=subprocess.DEVNULL,
