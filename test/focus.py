@@ -17,14 +17,18 @@ def on_target(*keys):
     return [f'tab.press_in("The target", "{key}"); wait(1s)' for key in keys]
 
 
-# The steps that lead to each scene. Between them they have every way that a control is marked.
+# The steps that lead to each scene. Between them they have every way that a control is marked. Each
+# has to fit the window, or Tab would scroll it, and every pixel would change.
 SCENES = {
     "hinted-tool": click('"Hint"'),
     "hinted-undo": click('"Dip in blue"', '"Hint"'),
     "result": click('"Dip in white"', '"Dip in blue"'),
     "free-bench": click('"Pattern book"', 'css("strong", text: "Free bench")'),
     "paperweight": click('"Dip in white"', '"Dip in blue"', '"Paperweight"'),
+    "zoomed-once": on_target("+"),
     "zoomed-twice": on_target("+", "+"),
+    "zoomed-fully-and-panned": on_target("+", "+", "+", "+", "left", "up"),
+    "taken-out": click('"Dip in white"', '"Dip in blue"', '"Paperweight"', '"Bullseye"'),
 }
 
 # A click on the title takes the focus away, and Tab then starts from the top.
@@ -68,8 +72,11 @@ def greens(path):
 
 
 def changed_pixels(before, after):
-    rows = [pair for pair in zip(before, after) if pair[0] != pair[1]]
-    return sum(abs(one - other) > 40 for old, new in rows for one, other in zip(old, new))
+    return {
+        (x, y)
+        for y, (old, new) in enumerate(zip(before, after)) if old != new
+        for x, (one, other) in enumerate(zip(old, new)) if abs(one - other) > 40
+    }
 
 
 for old in SHOTS.glob("focus-*.png"):
@@ -81,12 +88,20 @@ subprocess.run(
     input=steps, text=True, check=True, stdout=subprocess.DEVNULL,
 )
 
-unseen = []
+faults = []
 for scene in SCENES:
     nowhere = greens(SHOTS / f"focus-{scene}-0.png")
-    stops = sorted(SHOTS.glob(f"focus-{scene}-[1-9]*.png"))
-    assert len(stops) >= 5, f"Tab hardly stopped in {scene}"
-    unseen += [str(stop) for stop in stops if changed_pixels(nowhere, greens(stop)) < LEAST_PIXELS]
+    count = len(list(SHOTS.glob(f"focus-{scene}-[1-9]*.png")))
+    assert count >= 5, f"Tab hardly stopped in {scene}"
+    last_ring = set()
+    for stop in range(1, count + 1):
+        shot = SHOTS / f"focus-{scene}-{stop}.png"
+        ring = changed_pixels(nowhere, greens(shot))
+        if len(ring) < LEAST_PIXELS:
+            faults.append(f"The focus doesn't show in {shot}")
+        elif len(ring & last_ring) > len(last_ring) / 2:
+            faults.append(f"The last stop's ring still shows in {shot}")
+        last_ring = ring
 
-if unseen:
-    sys.exit("The focus doesn't show in " + ", ".join(unseen))
+if faults:
+    sys.exit("\n".join(faults))
