@@ -34,6 +34,9 @@ figcaption { margin: 0; text-align: center; font: italic 1.05rem var(--font-head
 .target :global(:not(.controls) > button) { background: #352c3a }
 .target :global(button:is(:disabled, [aria-disabled="true"]):not(:focus-visible)) { visibility: hidden }
 
+/* The ring goes outside the frame, where the enlarged slice can't cover it. */
+.target :global(.zoomable-frame:focus-visible) { outline-offset: 1px }
+
 .rack { grid-area: rack; display: grid; gap: 6px; align-content: start }
 [role="status"] { margin: 0; min-height: 1.5em; color: var(--ember) }
 
