@@ -191,3 +191,16 @@ test "every matched wildflower is listed once with its own best, and opens, whic
   tab.click("Next flower")
   expect tab.texts(css("h2")) == ["Wildflower {first_unmatched}"]
 }
+
+test "with 500 wildflowers matched, the book paints only a page of them, and fits a small phone" {
+  set_time_limit(2m)
+  best = Map.of(List.filled_by(500, at => at + 1), number => ("Wildflower {number}", 9))
+  tab = open_still()
+  tab.resize(340, 640)
+  tab.store(:local, "scores", json.encode(Scores { best }))
+  tab.click("Pattern book")
+  expect tab.count(css("main section canvas")) == 12 and not tab.overflows_horizontally(css("html"))
+  expect tab.texts(css("main section strong"))[0] == "Wildflower 500"
+  tab.click("Page 42")
+  expect tab.texts(css("main section strong")) == List.filled_by(8, at => "Wildflower {8 - at}")
+}
