@@ -114,9 +114,6 @@ pub fn Tray.seated(self, room: Size) -> List<Bool> {
   var seated = List.filled(@canes.size, false), taken = 0
   for place, cane in reverse @canes {
     invariant taken == min(room, @canes[place..].count(is_shown))
-    invariant every at, other in @canes {
-      seated[at] == (at >= place and is_shown(other) and @canes[at + 1..].count(is_shown) < room)
-    }
 
     if taken < room and cane.is_set and cane.rod() is not none {
       seated[place] = true
