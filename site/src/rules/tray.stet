@@ -28,6 +28,9 @@ fn Cane.is_from(self, rack: Rack) -> Bool { @core == rack.core and @moves == rac
 pub fn Tray.place_of(self, cane: Cane) -> Size? {
   claim if @canes.has(cane) { result is some(place) and @canes[place] == cane }
   claim if result is some(place) { place < @canes.size and @canes[place].rod() == cane.rod() }
+  claim every other in @canes {
+    if other.core == cane.core and other.moves == cane.moves { result is not none }
+  }
 
   if @canes.find(cane) is some(place) { return place }
   @canes.find_where(other => other.core == cane.core and other.moves == cane.moves)
