@@ -22,7 +22,6 @@ pub view Gallery() {
       } else {
         <Patterns/>
         <Grounds/>
-        <FinishedRods/>
         <div class="actions">
           <button disabled={@rods.size < 2} on.click={saved.rearrange()}>
             <Icon name={icons.shuffle}/>
@@ -33,6 +32,7 @@ pub view Gallery() {
             "Save a picture"
           </button>
         </div>
+        <FinishedRods/>
       }
     </aside>
   </div>

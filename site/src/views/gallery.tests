@@ -297,3 +297,13 @@ test "a press reaches its own rod, even if another tab has just moved it" {
   tab.click("My flower 2")
   expect on_show(tab) == [(2, false), (3, true), (1, true)]
 }
+
+test "Rearrange and Save a picture are above the tray, so 48 rods don't push them off a phone" {
+  set_time_limit(2m)
+  tab = open_with_own_rods(48)
+  tab.resize(390, 800)
+  for button in ["Rearrange", "Save a picture"] {
+    box = tab.bounding_box(button)
+    expect 0.0 <= box.y and box.y + box.height <= min(800.0, tab.bounding_box(css(".tray")).y)
+  }
+}
