@@ -3,7 +3,8 @@ import json { Json }
 import ./glass { Color }
 import ./hint { Hint, hint_for }
 import ./level { Grade, Level, Tools, all_tools, stars_earned }
-import ./rack { Move, Rack, a_rod_has_one_recipe }
+import ./rack { Move, Rack, a_rod_has_one_history }
+import ./recipe { Origin, Recipe }
 
 must only panic explicitly
 
@@ -18,23 +19,20 @@ pub type Bench {
 }
   claim @spent >= @rack.steps()
   claim if @has_hint { @spent > @rack.steps() }
-  claim every move in @rack.moves { tools_of(@level).offer(move) }
+  claim tools_of(@level).can_fill(@rack)
   claim if @level is some(level) { @rack.core == level.solution.core }
   // A matched rod is never worked further.
   claim if @level is some(level) {
     every place in 0..@rack.steps() { @rack.rods[place] != level.target() }
   }
   claim if @cleared is some(rack) {
-    @level is none
-      and @spent == 0
-      and rack.steps() > 0
-      and every move in rack.moves { all_tools.offer(move) }
+    @level is none and @spent == 0 and rack.steps() > 0 and all_tools.can_fill(rack)
   }
 
 fn tools_of(level: Level?) -> Tools { level?.tools else all_tools }
 
 pub fn Bench.for_level(level: Level) -> Bench {
-  claim result.level == some(level) and result.spent == 0 and result.rack.moves.is_empty()
+  claim result.level == some(level) and result.spent == 0 and result.rack.rods.size == 1
 
   Bench { level, rack: Rack(level.solution.core), spent: 0 }
 }
@@ -48,19 +46,23 @@ pub fn Bench.free(core: Color) -> Bench {
 // What's saved of an unfinished rod.
 pub data Draft {
   core: Color,
-  moves: List<Move>,
+  moves: List<Origin>,
   spent: Int,
   has_hint: Bool,
   cleared: Recipe? = none,
 }
 
-pub data Recipe { core: Color, moves: List<Move> }
 pub Draft is Json
-pub Recipe is Json
 
 pub fn Bench.draft(self) -> Draft {
-  cleared = @cleared.map(rack => Recipe { core: rack.core, moves: rack.moves })
-  Draft { core: @rack.core, moves: @rack.moves, spent: @spent, has_hint: @has_hint, cleared }
+  cleared = @cleared.map(rack => recipe.of(rack))
+  Draft {
+    core: @rack.core,
+    moves: recipe.of(@rack).moves,
+    spent: @spent,
+    has_hint: @has_hint,
+    cleared,
+  }
 }
 
 // Returns none if the draft has been damaged, so that it isn't unfinished work on this level.
@@ -72,19 +74,19 @@ pub fn Bench.resume(level: Level?, draft: Draft) -> Bench? {
     }
   }
 
-  rack = try Rack.replay(draft.core, draft.moves)
+  rack = try recipe.replay(draft.core, draft.moves)
   if draft.spent < rack.steps() + (if draft.has_hint { 1 } else { 0 }) { return none }
-  if not rack.moves.all(move => tools_of(level).offer(move)) { return none }
+  if not tools_of(level).can_fill(rack) { return none }
   if level is some(flower)
       and (rack.core != flower.solution.core or rack.rods.has(flower.target())) {
     return none
   }
 
   var bench = Bench { level, rack, spent: draft.spent, has_hint: draft.has_hint }
-  if draft.cleared is some(recipe) {
-    cleared = try Rack.replay(recipe.core, recipe.moves)
+  if draft.cleared is some(written) {
+    cleared = try written.rack()
     if level is not none or draft.spent > 0 or cleared.steps() == 0 { return none }
-    if not cleared.moves.all(move => all_tools.offer(move)) { return none }
+    if not all_tools.can_fill(cleared) { return none }
     bench.cleared = cleared
   }
 
@@ -101,8 +103,10 @@ pub fn Bench.is_matched(self) -> Bool {
   claim result == (@level is some(level) and @rack.rods.last() == level.solution.rods.last())
 
   // A right answer is never refused, and a rod with one wrong coat, count or heart never passes.
-  claim result == (@level is some(level) and @rack.moves == level.solution.moves) by {
-    if @level is some(level) { a_rod_has_one_recipe(@rack, level.solution) }
+  claim result == (@level is some(level) and @rack.rods == level.solution.rods) by {
+    if @level is some(level) and @rack.in_hand() == level.target() {
+      a_rod_has_one_history(@rack, @rack.held, level.solution, level.solution.held)
+    }
   }
 
   @level is some(level) and @rack.in_hand() == level.target()
@@ -136,10 +140,9 @@ pub fn Bench.make(edit self, move: Move) -> Bool {
   claim @level == old @level
   claim if result { @hint() is none and @cleared is none }
 
-  // The move that's asked for is the one that's made, unless it's a coat that melts in.
+  // The move that's asked for is the one that's made, and no rod is lost.
   claim if result {
-    @rack.moves == old @rack.moves + [move]
-      or (move is :dip(color) and @rack == old @rack and @rack.in_hand().is_wrapped_in(color))
+    (old @rack).would_make(move, @rack.in_hand()) and @rack.grew_from(old @rack)
   }
 
   if not @allows(move) { return false }
@@ -239,8 +242,8 @@ pub fn Bench.hint(self) -> Hint? {
   claim if @level is some(level) and result is some(:make(move)) {
     @allows(move)
       and @rack.steps() < level.fewest_moves()
-      and @rack.moves == level.solution.moves[..@rack.steps()]
-      and move == level.solution.moves[@rack.steps()]
+      and @rack.rods == level.solution.rods[..@rack.rods.size]
+      and @rack.would_make(move, level.solution.rods[@rack.rods.size])
   }
 
   // Undo can reach the rod that's named, which was right, and every rod since then is wrong.
@@ -264,7 +267,7 @@ pub proof fn no_match_takes_fewer_moves(bench: Bench) {
 
 // A right answer is never refused.
 pub proof fn the_solution_always_matches(bench: Bench) {
-  claim if bench.level is some(level) and bench.rack.moves == level.solution.moves {
+  claim if bench.level is some(level) and bench.rack.rods == level.solution.rods {
     bench.is_matched()
   }
 }

@@ -1,7 +1,7 @@
 import ./book
 
 fn red_star() -> Bench {
-  solution = Rack.replay(:yellow, [:dip(:red), :pinch(5)]) else panic("the moves can be made")
+  solution = recipe.replay(:yellow, [:dip(:red), :pinch(5)]) else panic("the moves can be made")
   level = Level.of("Red star", "", Tools { pots: [:red, :blue], molds: [5, 6] }, solution)
   Bench.for_level(level else panic("the tools are offered"))
 }
@@ -52,7 +52,7 @@ fn slips(level: Level, step: Size) -> List<Move> {
     for heart in 0..step { moves.push(:bundle(petals, heart)) }
   }
 
-  moves.filter(move => move != level.solution.moves[step])
+  moves.filter(move => move != level.solution.moves()[step])
 }
 
 test "one wrong coat, count or heart anywhere in a flower is never a match" {
@@ -60,7 +60,7 @@ test "one wrong coat, count or heart anywhere in a flower is never a match" {
   for wrong_step in 0..level.fewest_moves() {
     for slip in slips(level, wrong_step) {
       var bench = Bench.for_level(level)
-      for step, move in level.solution.moves {
+      for step, move in level.solution.moves() {
         // A slip that melts in leaves the rack short, so a later heart may not be there.
         expect bench.make(if step == wrong_step { slip } else { move }) or bench.rack.steps() < step
         expect not bench.is_matched() and bench.grade() is none
@@ -72,7 +72,7 @@ test "one wrong coat, count or heart anywhere in a flower is never a match" {
 test "the right moves in the wrong order are never a match" {
   level = book.levels[each(0..book.levels.size)]
   for step in 1..level.fewest_moves() {
-    var bench = Bench.for_level(level), moves = copy level.solution.moves
+    var bench = Bench.for_level(level), moves = copy level.solution.moves()
     moves.swap(step - 1, step)
     for move in moves { _ = bench.make(move) }
     expect not bench.is_matched()

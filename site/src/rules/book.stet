@@ -1,11 +1,11 @@
 // The pattern book: every level, in the order that they teach the craft.
 import ./glass { Color }
 import ./level { Level, Tools, all_tools }
-import ./rack { Move, Rack }
+import ./recipe { Origin }
 
 // This runs while the page is built, so a level that breaks a rule stops the build.
-fn page(name: Str, note: Str, tools: Tools, core: Color, moves: [Move]) -> Level {
-  solution = Rack.replay(core, moves) else panic("a level's moves can be made")
+fn page(name: Str, note: Str, tools: Tools, core: Color, moves: [Origin]) -> Level {
+  solution = recipe.replay(core, moves) else panic("a level's moves can be made")
   Level.of(name, note, tools, solution) else panic("a level offers the tools that it needs")
 }
 

@@ -5,7 +5,7 @@ import ./bench { Bench }
 test "each level can be finished at the bench, in the fewest moves" {
   level = levels[each(0..levels.size)]
   var bench = Bench.for_level(level)
-  for move in level.solution.moves { expect bench.make(move) }
+  for move in level.solution.moves() { expect bench.make(move) }
   expect bench.grade()?.stars == some(3)
 }
 
@@ -17,7 +17,7 @@ test "no two levels share a name or a target" {
 
 test "no target has a coat that only a seam tells from the glass under it" {
   solution = levels[each(0..levels.size)].solution
-  for step, move in solution.moves {
+  for step, move in solution.moves() {
     if move is :dip(color) { expect not solution.rods[step].shows_outside(color) }
   }
 }

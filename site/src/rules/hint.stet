@@ -1,6 +1,6 @@
 // Advice on how to get from the rod in hand to a level's target.
 import ./level { Level }
-import ./rack { Move, Rack, a_rod_has_one_history, the_rod_decides_its_moves }
+import ./rack { Move, Rack, a_rod_has_one_history }
 
 must only panic explicitly
 
@@ -11,21 +11,20 @@ pub type Hint = make(move: Move) | go_back(place: Size)
 // rack.
 pub fn hint_for(rack: Rack, level: Level) -> Hint {
   require rack.core == level.solution.core and rack.in_hand() != level.target()
+  proved require rack.is_straight()
 
   // A suggested move can be made with the level's tools, and is the solution's next.
   claim if result is :make(move) {
     rack.allows(move)
       and level.tools.offer(move)
-      and rack.in_hand() == level.solution.rods[rack.steps()]
-      and rack.moves == level.solution.moves[..rack.steps()]
-      and move == level.solution.moves[rack.steps()]
+      and rack.rods == level.solution.rods[..rack.rods.size]
+      and rack.would_make(move, level.solution.rods[rack.rods.size])
   }
 
   // Nobody is told to throw away good work, or any more than they have to.
   claim if result is :go_back(place) {
     place < rack.steps()
-      and rack.rods[place] == level.solution.rods[place]
-      and rack.moves[..place] == level.solution.moves[..place]
+      and rack.rods[..place + 1] == level.solution.rods[..place + 1]
       and every later in place + 1..=rack.steps() { not level.solution.rods.has(rack.rods[later]) }
   }
 
@@ -36,8 +35,7 @@ pub fn hint_for(rack: Rack, level: Level) -> Hint {
     place += 1
   }
 
-  proof the_rod_decides_its_moves(rack, solution, place)
-  if place == rack.steps() { return :make(solution.moves[place]) }
+  if place == rack.steps() { return :make(solution.moves()[place]) }
 
   prove every later in place + 1..=rack.steps() {
     every step in 0..=solution.steps() { rack.rods[later] != solution.rods[step] }

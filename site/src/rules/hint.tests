@@ -20,7 +20,7 @@ test "following the hints reaches the target, from any mess" (
 ) {
   level = book.levels[pick % book.levels.size]
   var bench = Bench.for_level(level)
-  for move in level.solution.moves[..right % level.fewest_moves()] { expect bench.make(move) }
+  for move in level.solution.moves()[..right % level.fewest_moves()] { expect bench.make(move) }
   for slip in slips { _ = bench.make(move_of(slip)) }
   for _ in 0..30 {
     bench.buy_hint()

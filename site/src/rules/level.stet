@@ -23,6 +23,21 @@ pub fn Tools.offer(self, move: Move) -> Bool {
   }
 }
 
+// Whether there's a tool for the last thing that was done to the rod.
+pub fn Tools.can_finish(self, rod: Rod) -> Bool {
+  match rod {
+    :plain(_) => false
+    :coated(_, color) => @pots.has(color)
+    :pinched(_, points) => @molds.has(points)
+    :bundled(_, petals, _) => @bundles.has(petals)
+  }
+}
+
+// Whether these tools could have filled the rack, from its first rod.
+pub fn Tools.can_fill(self, rack: Rack) -> Bool {
+  rack.is_straight() and every place in 1..rack.rods.size { @can_finish(rack.rods[place]) }
+}
+
 // A target is never written down by itself. It's whatever the solution makes.
 pub type Level {
   pub readonly name: Text,
@@ -31,18 +46,17 @@ pub type Level {
   pub readonly solution: Rack,
 }
   // Every target is made using only the tools offered in its level.
-  claim every move in @solution.moves { @tools.offer(move) }
+  claim @tools.can_fill(@solution)
   claim @solution.steps() > 0
 
 // Returns none if the solution needs a tool that isn't offered, or has nothing to do.
 pub fn Level.of(name: Str, note: Str, tools: Tools, solution: Rack) -> Level? {
-  claim (result is not none)
-    == (solution.steps() > 0 and solution.moves.all(move => tools.offer(move)))
+  claim (result is not none) == (solution.steps() > 0 and tools.can_fill(solution))
   claim if result is some(level) {
     level.name == name and level.tools == tools and level.solution == solution
   }
 
-  if solution.steps() == 0 or not solution.moves.all(move => tools.offer(move)) { return none }
+  if solution.steps() == 0 or not tools.can_fill(solution) { return none }
   Level { name, note, tools, solution }
 }
 
@@ -53,8 +67,8 @@ pub fn Level.fewest_moves(self) -> Size { @solution.steps() }
 // Someone who makes one slip can still beat this, and so can someone who makes two in a long level.
 pub fn Level.count_to_beat(self) -> Int {
   claim result > @fewest_moves()
-  claim if @solution.moves.size <= 6 { result == @solution.moves.size + 2 }
-  claim if @solution.moves.size >= 7 { result == @solution.moves.size + 3 }
+  claim if @solution.steps() <= 6 { result == @solution.steps() + 2 }
+  claim if @solution.steps() >= 7 { result == @solution.steps() + 3 }
 
   @fewest_moves() + (if @fewest_moves() < 7 { 2 } else { 3 })
 }
@@ -68,7 +82,7 @@ pub table Grade | stars: Int | praise: Str {
 pub fn Level.grade(self, moves: Int) -> Grade {
   claim result.stars == stars_earned(self, moves)
   claim (result == :matched) == (moves >= @count_to_beat())
-  claim (result == :flawless) == (moves <= @solution.moves.size)
+  claim (result == :flawless) == (moves <= @solution.steps())
 
   if moves <= @fewest_moves() { return :flawless }
   if moves < @count_to_beat() { :beaten } else { :matched }
@@ -78,7 +92,7 @@ pub fn Level.grade(self, moves: Int) -> Grade {
 pub spec fn stars_earned(level: Level, moves: Int) -> Int {
   1
     + (if moves < level.count_to_beat() { 1 } else { 0 })
-    + (if moves <= level.solution.moves.size { 1 } else { 0 })
+    + (if moves <= level.solution.steps() { 1 } else { 0 })
 }
 
 // Nobody loses a star by taking fewer moves.
@@ -101,17 +115,19 @@ spec fn needs_only(rod: Rod, tools: Tools) -> Bool {
 pub proof fn no_target_needs_a_missing_tool(level: Level) {
   claim needs_only(level.target(), level.tools)
 
-  no_sample_needs_a_missing_tool(level, level.solution.steps())
+  no_sample_needs_a_missing_tool(level, level.target())
 }
 
-proof fn no_sample_needs_a_missing_tool(level: Level, place: Int) {
-  require 0 <= place <= level.solution.steps()
-  claim needs_only(level.solution.rods[place], level.tools)
-  decreases place
+proof fn no_sample_needs_a_missing_tool(level: Level, rod: Rod) {
+  require level.solution.rods.has(rod)
+  claim needs_only(rod, level.tools)
 
-  if place > 0 {
-    move = level.solution.moves[place - 1]
-    no_sample_needs_a_missing_tool(level, place - 1)
-    if move is :bundle(_, heart) { no_sample_needs_a_missing_tool(level, heart) }
+  match rod {
+    :plain(_) => {}
+    :coated(inner, _) | :pinched(inner, _) => no_sample_needs_a_missing_tool(level, inner)
+    :bundled(petal, _, heart) => {
+      no_sample_needs_a_missing_tool(level, petal)
+      no_sample_needs_a_missing_tool(level, heart)
+    }
   }
 }

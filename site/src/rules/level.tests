@@ -1,9 +1,11 @@
-fn level_of(tools: Tools, moves: [Move]) -> Level? {
-  Level.of("Test", "", tools, try Rack.replay(:yellow, moves))
+import ./recipe { Origin }
+
+fn level_of(tools: Tools, moves: [Origin]) -> Level? {
+  Level.of("Test", "", tools, try recipe.replay(:yellow, moves))
 }
 
 test "a level is refused unless it offers every tool that its target needs" {
-  moves: List<Move> = [:dip(:red), :pinch(5), :bundle(6, 0)]
+  moves: List<Origin> = [:dip(:red), :pinch(5), :bundle(6, 0)]
   expect level_of(Tools { pots: [:red], molds: [5], bundles: [6] }, moves) is not none
   expect level_of(Tools { pots: [:blue], molds: [5], bundles: [6] }, moves) is none
   expect level_of(Tools { pots: [:red], molds: [6], bundles: [6] }, moves) is none
@@ -20,7 +22,7 @@ test "equaling the count isn't beating it" {
 
 test "the count allows one more slip from seven moves up" {
   levels =
-    [1, 6, 7, 8, 14].filter_map(steps => level_of(all_tools, List.filled(steps, Move.pinch(5))))
+    [1, 6, 7, 8, 14].filter_map(steps => level_of(all_tools, List.filled(steps, Origin.pinch(5))))
   expect levels.map(level => level.count_to_beat()) == [3, 8, 10, 11, 17]
   expect [6, 7, 8, 9].map(moves => levels[1].grade(moves).stars) == [3, 2, 1, 1]
   expect [7, 8, 9, 10].map(moves => levels[2].grade(moves).stars) == [3, 2, 2, 1]

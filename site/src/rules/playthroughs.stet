@@ -3,7 +3,6 @@
 import ./bench { Bench }
 import ./glass { Color }
 import ./level { Level }
-import ./rack { moves_decide_the_rod }
 import ./shelf { Shelf }
 
 // The count can always be beaten, since the bench takes the solution's moves one by one.
@@ -12,9 +11,9 @@ pub fn play_the_solution(level: Level) -> Bench {
   claim result.grade() == some(:flawless) and result.spent < level.count_to_beat()
 
   var bench = Bench.for_level(level)
-  for step, move in level.solution.moves {
+  for step, move in level.solution.moves() {
     invariant bench.level == some(level) and bench.spent == step
-    invariant bench.rack.moves == level.solution.moves[..step]
+    invariant bench.rack.rods == level.solution.rods[..step + 1]
 
     if not bench.make(move) { panic("the bench takes each move of the solution") }
   }
@@ -60,15 +59,8 @@ fn follow_a_hint(edit bench: Bench) {
 
   bench.buy_hint()
   spec before = bench
-  spec solution = bench.level?.solution else bench.rack
   match bench.hint() else return {
-    :make(move) => {
-      _ = bench.make(move)
-
-      // The rod was on course, and it still is, one step further on.
-      proof moves_decide_the_rod(before.rack, solution, before.rack.steps())
-      proof moves_decide_the_rod(bench.rack, solution, bench.rack.steps())
-    }
+    :make(move) => _ = bench.make(move)
     :go_back(_) => {
       // Only a wrong rod is undone, so no progress is lost.
       prove not is_on_course(before)

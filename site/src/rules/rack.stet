@@ -1,5 +1,5 @@
-// The rack holds a sample of the rod as it was after each move. The last is the rod in hand, and
-// the earlier ones can be the heart of a bundle.
+// The rack holds a sample of each rod so far, in the order that they came. One of them is in hand,
+// and any other can be the heart of a bundle.
 import json { Json }
 import ./glass { Color }
 import ./rod { Count, Rod }
@@ -9,149 +9,165 @@ must only panic explicitly
 // After this many steps, the first layers are far too fine to see.
 pub const most_steps = 14
 
-// A bundle's heart is a place on the rack, where 0 is the plain rod.
+// A bundle's heart is a place on the rack, where 0 is the rod that the work started from.
 pub type Move = dip(color: Color) | pinch(points: Count) | bundle(petals: Count, heart: Size)
 pub Move is Json
 
-pub type Rack {
-  pub readonly core: Color,
-  pub readonly moves: List<Move>,
-  pub readonly rods: List<Rod>,
-}
-  claim @moves.size <= most_steps and @rods.size == @moves.size + 1
-  claim @rods[0] == :plain(@core)
-  claim every step in 0..@moves.size { follows(@rods, step, @moves[step]) }
+// What can be taken up: the rod at a place on the rack, or a plain one.
+pub type Pick = rod(place: Size) | fresh(color: Color)
 
-// What each move has to do to the rod at `step`. The whole of that rod goes into the next, no layer
-// lies on another of its own color, and a bundle's heart is an earlier rod.
-spec fn follows(rods: [Rod], step: Int, move: Move) -> Bool {
-  0 <= step < rods.size - 1 and match (move, rods[step + 1]) {
-    (:dip(color), :coated(inner, coat)) =>
-      inner == rods[step] and coat == color and not inner.is_wrapped_in(color)
-    (:pinch(points), :pinched(inner, made)) => inner == rods[step] and made == points
-    (:bundle(petals, place), :bundled(petal, made, heart)) =>
-      petal == rods[step] and made == petals and place < step and heart == rods[place]
-    else => false
+// `held` is the place of the rod in hand.
+pub type Rack { pub readonly core: Color, pub readonly rods: List<Rod>, pub readonly held: Size }
+  claim @held < @rods.size and @rods[0] == :plain(@core)
+  claim @rods.count(rod => rod.is_worked()) <= most_steps
+  // No rod is there twice.
+  claim @rods.all_distinct(rod => rod)
+  claim every place, rod in @rods { is_made_from(@rods[..place], rod) }
+
+// A worked rod is one move away from these. No layer lies on another of its own color, and no rod
+// is its own heart.
+pub spec fn is_made_from(rods: [Rod], rod: Rod) -> Bool {
+  match rod {
+    :plain(_) => true
+    :coated(inner, color) => rods.has(inner) and not inner.is_wrapped_in(color)
+    :pinched(inner, _) => rods.has(inner)
+    :bundled(petal, _, heart) => rods.has(petal) and rods.has(heart) and petal != heart
   }
 }
 
-pub fn Rack.new(core: Color) -> Rack { Rack { core, moves: [], rods: [:plain(core)] } }
+pub fn Rack.new(core: Color) -> Rack { Rack { core, rods: [:plain(core)], held: 0 } }
 
-// Returns none if one of the moves can't be made.
-pub fn Rack.replay(core: Color, moves: [Move]) -> Rack? {
-  // A rack's own moves are never refused, and always make that rack again.
-  claim every made: Rack {
-    if made.core == core and made.moves == moves { result == some(made) }
-  }
+pub fn Rack.steps(self) -> Size { @rods.count(rod => rod.is_worked()) }
 
-  // No move is made up or changed, though a dip may melt in.
-  claim if result is some(made) {
-    made.core == core and (made.moves == moves or made.steps() < moves.size)
-  }
+pub fn Rack.newest(self) -> Size { @rods.size - 1 }
 
-  var rack = Rack(core)
-  for step, move in moves {
-    invariant every made: Rack {
-      if made.core == core and made.moves == moves {
-        rack.moves == moves[..step] and rack.rods == made.rods[..step + 1]
-      }
-    }
+pub fn Rack.in_hand(self) -> read Rod { @rods[@held] }
 
-    if not rack.allows(move) { return none }
-    rack.make(move)
-  }
+pub fn Rack.place_of(self, rod: Rod) -> Size {
+  proved require @rods.has(rod)
+  claim result < @rods.size and @rods[result] == rod
 
-  rack
-}
-
-pub fn Rack.steps(self) -> Size { @moves.size }
-
-pub fn Rack.in_hand(self) -> read Rod {
-  claim @rods.last() == some(result)
-
-  @rods[@steps()]
+  @rods.find(rod) else panic("the rod is on the rack")
 }
 
 pub fn Rack.allows(self, move: Move) -> Bool {
-  // Nothing is refused but a fifteenth step, or a heart that isn't from before the rod in hand.
-  claim result == (@moves.size < 14 and if move is :bundle(_, heart) { heart < @rods.size - 1 })
+  // Nothing is refused but a move on a full rack, or a heart that isn't another rod on it.
+  claim result
+    == (@rods.count(rod => rod is not :plain(_)) < 14
+      and if move is :bundle(_, heart) { @rods.get(heart) is some(rod) and rod != @in_hand() })
 
-  if move is :bundle(_, heart) and heart >= @steps() { return false }
+  if move is :bundle(_, heart) and (heart >= @rods.size or heart == @held) { return false }
   @steps() < most_steps
+}
+
+// Whether the move, on the rod in hand, makes this rod. The whole of the one goes into the other.
+pub spec fn Rack.would_make(self, move: Move, rod: Rod) -> Bool {
+  match move {
+    :dip(color) if @in_hand().is_wrapped_in(color) => rod == @in_hand()
+    :dip(color) => rod is :coated(inner, coat) and inner == @in_hand() and coat == color
+    :pinch(points) => rod is :pinched(inner, made) and inner == @in_hand() and made == points
+    :bundle(petals, place) => rod is :bundled(petal, made, heart)
+      and petal == @in_hand()
+      and made == petals
+      and @rods.get(place) == some(heart)
+  }
+}
+
+// Whether this is the earlier rack, with the rod in hand added at the end if it wasn't there.
+pub spec fn Rack.grew_from(self, earlier: Rack) -> Bool {
+  @core == earlier.core
+    and if earlier.rods.has(@in_hand()) {
+      @rods == earlier.rods
+    } else {
+      @rods == earlier.rods + [@in_hand()]
+    }
 }
 
 // A dip in the color that's already outside melts into that layer, and adds nothing to the rack.
 pub fn Rack.make(edit self, move: Move) {
   require @allows(move)
-  spec melts = move is :dip(color) and (old self).in_hand().is_wrapped_in(color)
-  claim if melts { self == old self } else { @moves == old @moves + [move] }
-  claim @core == old @core
+  claim (old self).would_make(move, @in_hand()) and @grew_from(old self)
 
-  rod: Rod = match move {
+  @hold(match move {
     :dip(color) => @in_hand().dipped(color)
     :pinch(points) => :pinched(@in_hand(), points)
     :bundle(petals, heart) => :bundled(@in_hand(), petals, @rods[heart])
+  })
+}
+
+pub fn Rack.take_up(edit self, pick: Pick) {
+  require if pick is :rod(place) { place < @rods.size }
+  claim @grew_from(old self) and @steps() == old @steps()
+  claim match pick {
+    :rod(place) => @held == place and @rods == old @rods
+    :fresh(color) => @in_hand() == :plain(color)
   }
 
-  if rod == @in_hand() { return }
-  @rods.push(rod)
-  @moves.push(move)
+  match pick {
+    :rod(place) => @held = place
+    :fresh(color) => @hold(:plain(color))
+  }
 }
 
-// Goes back to the rod before the one in hand.
+fn Rack.hold(edit self, take rod: Rod) {
+  proved require is_made_from(@rods, rod) and (@steps() < most_steps or not rod.is_worked())
+  claim @in_hand() == old rod and @grew_from(old self)
+
+  @held = @rods.find(rod) else @rods.size
+  if @held == @rods.size { @rods.push(rod) }
+}
+
 pub fn Rack.step_back(edit self) {
-  require @steps() > 0
-  claim @core == old @core and @moves == (old @moves)[..old @steps() - 1]
-  claim @rods == (old @rods)[..old @steps()]
+  require @rods.size > 1
+  claim @core == old @core
+  claim if old @held < old @newest() {
+    @rods == old @rods and @held == @newest()
+  } else {
+    @rods == (old @rods)[..old @newest()]
+      and if (old self).in_hand().source() is some(source) {
+        @in_hand() == source
+      } else {
+        @held == @newest()
+      }
+  }
 
+  if @held < @newest() {
+    @held = @newest()
+    return
+  }
+
+  @held = if @in_hand().source() is some(source) { @place_of(source) } else { @held - 1 }
   _ = @rods.pop()
-  _ = @moves.pop()
 }
 
-// Equal rods took the same number of steps, and went through the same rods on the way.
+// The move that makes a rod from its source. That's none for a plain rod, or if its heart isn't
+// here.
+pub fn Rack.move_for(self, rod: Rod) -> Move? {
+  match rod {
+    :plain(_) => none
+    :coated(_, color) => :dip(color)
+    :pinched(_, points) => :pinch(points)
+    :bundled(_, petals, heart) => :bundle(petals, try @rods.find(heart))
+  }
+}
+
+// The move that made each worked rod.
+pub fn Rack.moves(self) -> List<Move> { @rods.filter_map(rod => @move_for(rod)) }
+
+// Whether this is one straight line of moves, which needs no taking up.
+pub fn Rack.is_straight(self) -> Bool {
+  @held == @newest()
+    and every place in 1..@rods.size { @rods[place].source() == some(@rods[place - 1]) }
+}
+
+// On straight racks, equal rods took the same number of steps, and went through the same rods.
 pub proof fn a_rod_has_one_history(one: Rack, step: Int, other: Rack, other_step: Int) {
-  require 0 <= step <= one.steps() and 0 <= other_step <= other.steps()
+  require one.is_straight() and other.is_straight()
+  require 0 <= step < one.rods.size and 0 <= other_step < other.rods.size
   require one.rods[step] == other.rods[other_step]
   claim step == other_step
   claim every earlier in 0..=step { one.rods[earlier] == other.rods[earlier] }
   decreases step
 
   if step > 0 and other_step > 0 { a_rod_has_one_history(one, step - 1, other, other_step - 1) }
-}
-
-// The same moves on the same plain rod always make the same rods.
-pub proof fn moves_decide_the_rod(one: Rack, other: Rack, step: Int) {
-  require 0 <= step <= min(one.steps(), other.steps())
-  require one.core == other.core and one.moves[..step] == other.moves[..step]
-  claim every earlier in 0..=step { one.rods[earlier] == other.rods[earlier] }
-  decreases step
-
-  if step > 0 { moves_decide_the_rod(one, other, step - 1) }
-}
-
-// Equal rods were made by the same moves, right down to the place of each heart.
-pub proof fn the_rod_decides_its_moves(one: Rack, other: Rack, step: Int) {
-  require 0 <= step <= min(one.steps(), other.steps()) and one.rods[step] == other.rods[step]
-  claim one.core == other.core and one.moves[..step] == other.moves[..step]
-
-  a_rod_has_one_history(one, step, other, step)
-  prove every earlier in 0..step { one.moves[earlier] == other.moves[earlier] } by {
-    if (one.moves[earlier], other.moves[earlier]) is (:bundle(_, heart), :bundle(_, other_heart)) {
-      a_rod_has_one_history(one, heart, other, other_heart)
-    }
-  }
-}
-
-// The record leaves nothing out: two rods are equal exactly when they were made in the same way.
-pub proof fn a_rod_has_one_recipe(one: Rack, other: Rack) {
-  claim (one.in_hand() == other.in_hand()) == (one.core == other.core and one.moves == other.moves)
-
-  if one.core == other.core and one.moves == other.moves {
-    moves_decide_the_rod(one, other, one.steps())
-  }
-
-  if one.in_hand() == other.in_hand() {
-    a_rod_has_one_history(one, one.steps(), other, other.steps())
-    the_rod_decides_its_moves(one, other, one.steps())
-  }
 }

@@ -11,6 +11,16 @@ pub type Rod =
   | pinched(inner: Rod, points: Count)
   | bundled(petal: Rod, petals: Count, heart: Rod)
 
+pub fn Rod.is_worked(self) -> Bool { self is not :plain(_) }
+
+// The rod that this one was made from, which for a bundle is its petal.
+pub fn Rod.source(self) -> read Rod? {
+  match self {
+    :plain(_) => none
+    :coated(inner, _) | :pinched(inner, _) | :bundled(inner, _, _) => inner
+  }
+}
+
 // Whether the outside of the rod is a round layer of this color.
 pub fn Rod.is_wrapped_in(self, color: Color) -> Bool {
   // A plain rod is a layer too, and a star or a bundle is never round.

@@ -5,11 +5,11 @@ fn match_of(number: Size, slips: Size) -> Bench {
   level = book.levels[number]
   var bench = Bench.for_level(level)
   for _ in 0..slips {
-    _ = bench.make(level.solution.moves[0])
+    _ = bench.make(level.solution.moves()[0])
     bench.undo()
   }
 
-  for move in level.solution.moves { _ = bench.make(move) }
+  for move in level.solution.moves() { _ = bench.make(move) }
   bench
 }
 

@@ -1,5 +1,5 @@
 import ./book
-import ./rack { Rack }
+import ./recipe
 
 fn daisy_from(draft: Str) -> Bench? {
   json.decode<Shelf>(`{"flowers":{"Daisy":` + draft + `}}`).bench_for(book.levels[2])
@@ -39,7 +39,7 @@ fn free_from(draft: Str) -> Bench? { json.decode<Shelf>(`{"free":` + draft + `}`
 
 test "a cleared rod is read back only if Start over could have left it there" {
   dip = `{"dip":"white"}`
-  expect free_from(plain_draft(0, dip))?.cleared == Rack.replay(:blue, [:dip(:white)])
+  expect free_from(plain_draft(0, dip))?.cleared == recipe.replay(:blue, [:dip(:white)])
   expect daisy_from(plain_draft(0, dip)) is none and free_from(plain_draft(1, dip)) is none
   expect free_from(plain_draft(0, each("", `{"pinch":7}`, `{"bundle":[8,0]}`))) is none
 }

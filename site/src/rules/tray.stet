@@ -1,14 +1,15 @@
 // The tray of finished rods, which the paperweight is made from.
 import json { Json }
 import ./glass { Color }
-import ./rack { Move, Rack, a_rod_has_one_recipe }
+import ./rack { Rack }
+import ./recipe { Origin }
 import ./rod { Rod }
 
 must only panic explicitly
 
 // A finished rod is saved as the moves that made it. `is_set` is whether it goes in the
 // paperweight.
-pub data Cane { name: Text, core: Color, moves: List<Move>, is_set: Bool = true }
+pub data Cane { name: Text, core: Color, moves: List<Origin>, is_set: Bool = true }
 pub data Tray { canes: List<Cane> = [] }
 pub Cane is Json
 pub Tray is Json
@@ -16,13 +17,15 @@ pub Tray is Json
 // This is none if the saved moves have been damaged.
 pub fn Cane.rod(self) -> Rod? {
   claim every kept: Rack {
-    if kept.core == @core and kept.moves == @moves { result == some(kept.in_hand()) }
+    if recipe.of(kept) == (recipe.Recipe { core: @core, moves: @moves }) {
+      result == some(kept.in_hand())
+    }
   }
 
-  (try Rack.replay(@core, @moves)).in_hand()
+  (try recipe.replay(@core, @moves)).in_hand()
 }
 
-fn Cane.is_from(self, rack: Rack) -> Bool { @core == rack.core and @moves == rack.moves }
+fn Cane.is_from(self, rack: Rack) -> Bool { @rod() == some(rack.in_hand()) }
 
 // Finds a rod that another tab may have moved, or kept under another name.
 pub fn Tray.place_of(self, cane: Cane) -> Size? {
@@ -37,17 +40,8 @@ pub fn Tray.place_of(self, cane: Cane) -> Size? {
 }
 
 pub fn Tray.holds(self, rack: Rack) -> Bool {
-  // A new rod is never turned away as one that's already there.
-  claim if result {
-    any cane in @canes { cane.rod() == some(rack.in_hand()) }
-  }
-
-  // A rod that's there is always found, unless someone has padded its saved moves by hand.
-  claim every cane in @canes {
-    if cane.rod() == some(rack.in_hand()) and cane.moves.size == rack.steps() { result }
-  } by {
-    if Rack.replay(cane.core, cane.moves) is some(kept) { a_rod_has_one_recipe(kept, rack) }
-  }
+  // A rod that's there is always found, and a new one is never turned away.
+  claim result == any cane in @canes { cane.rod() == some(rack.in_hand()) }
 
   @canes.any(cane => cane.is_from(rack))
 }
@@ -62,7 +56,7 @@ pub fn Tray.keep(edit self, name: Str, rack: Rack) {
   }
 
   if not @holds(rack) {
-    @canes.push(Cane { name, core: rack.core, moves: rack.moves })
+    @canes.push(Cane { name, core: rack.core, moves: recipe.of(rack).moves })
   }
 }
 

@@ -1,7 +1,7 @@
 import ./book
 
 fn dipped(core: Color, coat: Color) -> Rack {
-  Rack.replay(core, [:dip(coat)]) else panic("a dip can be made")
+  recipe.replay(core, [:dip(coat)]) else panic("a dip can be made")
 }
 
 test "the paperweight gets each rod that's set once, newest first" {

@@ -41,9 +41,11 @@ pub fn level(number: Size) -> Level {
 
   var chance = random.new(number)
   var rack = Rack(pick(edit chance, Color.all))
+
+  // allow(slow-guard): the check only counts a few rods.
   for stage in habits[number % habits.size] { rack.make(grow(edit chance, stage, rack)) }
   note = "Nobody designed this one. It grew from its number, and there's always another."
-  Level.of(name(number), note, tools_for(edit chance, rack.moves), rack)
+  Level.of(name(number), note, tools_for(edit chance, rack.moves()), rack)
     else panic("the tools were chosen for these moves")
 }
 
@@ -55,7 +57,8 @@ fn grow(edit chance: Rng, stage: Stage, rack: Rack) -> Move {
     :dip => :dip(pick(edit chance, best_coats(rack)))
     :pinch => :pinch(pick(edit chance, counts))
     :bundle => :bundle(pick(edit chance, counts), chance.below(rack.steps()))
-    :echo => :pinch(rack.moves.filter_map(petals_of).last() else panic("an echo follows a bundle"))
+    :echo =>
+      :pinch(rack.moves().filter_map(petals_of).last() else panic("an echo follows a bundle"))
   }
 }
 
@@ -69,7 +72,7 @@ fn best_coats(rack: Rack) -> List<Color> {
   showing = Color.all.filter(color => rack.in_hand().shows_outside(color))
   visible = Color.all.filter(color => not showing.has(color))
   bold = preferring(visible, color => showing.all(under => is_light(under) != is_light(color)))
-  preferring(bold, color => color != rack.core and not rack.moves.has(:dip(color)))
+  preferring(bold, color => color != rack.core and not rack.moves().has(:dip(color)))
 }
 
 fn preferring(colors: [Color], is_better: fn(Color) -> Bool) -> List<Color> {

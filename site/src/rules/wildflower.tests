@@ -5,7 +5,7 @@ import ./bench { Bench }
 fn expect_fair(number: Size) {
   flower = level(number)
   var bench = Bench.for_level(flower)
-  for move in flower.solution.moves {
+  for move in flower.solution.moves() {
     if move is :dip(color) { expect not bench.rack.in_hand().shows_outside(color) }
     expect bench.make(move)
   }
@@ -31,7 +31,7 @@ test "the first 500 wildflowers are fair, and all differ" {
 // would go to flowers that they've never seen, so change the code and not the test.
 fn recipe(number: Size) -> (Color, List<Move>) {
   solution = level(number).solution
-  (solution.core, solution.moves)
+  (solution.core, solution.moves())
 }
 
 test recipe {

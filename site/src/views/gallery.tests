@@ -4,6 +4,7 @@ import ../helpers { glass_at, open_flower, open_page, open_still, play }
 import ../paint/design { Design }
 import ../rules/book
 import ../rules/rack { Rack }
+import ../rules/recipe
 import ../rules/tray { Tray }
 
 with test_tabs
@@ -123,7 +124,7 @@ fn two_color_racks() -> List<Rack> {
   var racks = List<Rack>()
   for core in Color.all {
     for coat in Color.all.filter(color => color != core) {
-      racks.push(Rack.replay(core, [:dip(coat)]) else panic("a dip can be made"))
+      racks.push(recipe.replay(core, [:dip(coat)]) else panic("a dip can be made"))
     }
   }
 
@@ -200,9 +201,9 @@ test "a rod that's asked for is in the paperweight, whatever became of it, and n
 
   after = json.decode<Tray>(tab.stored(:local, "tray") else "")
   expect Design {}.arrange(after.set_rods()).has(bullseye.in_hand())
-  expect after.canes.filter(cane => cane.moves != bullseye.moves)
-    == before.canes.filter(cane => cane.moves != bullseye.moves)
-  expect after.canes.count(cane => cane.moves == bullseye.moves) == 1
+  expect after.canes.filter(cane => cane.rod() != some(bullseye.in_hand()))
+    == before.canes.filter(cane => cane.rod() != some(bullseye.in_hand()))
+  expect after.canes.count(cane => cane.rod() == some(bullseye.in_hand())) == 1
 }
 
 fn open_with_own_rods(count: Size, taken_out: [Int] = []) -> BrowserTab {

@@ -1,8 +1,8 @@
 // What a newcomer sees beside the first flower: where the three moves can lead.
-import ../rules/rack { Rack }
+import ../rules/recipe
 import ./pictures { Slice }
 
-const example = Rack.replay(:yellow, [
+const example = recipe.replay(:yellow, [
   :dip(:red), :pinch(6), :dip(:white), :bundle(6, 2), :dip(:blue), :bundle(8, 3), :dip(:pink),
   :pinch(8),
 ]) else panic("the example's moves can be made")
