@@ -2,7 +2,7 @@
 // and any other can be the heart of a bundle.
 import json { Json }
 import ./glass { Color }
-import ./rod { Count, Rod }
+import ./rod { Count, Rod, is_in }
 
 must only panic explicitly
 
@@ -138,6 +138,16 @@ pub fn Rack.step_back(edit self) {
 
   @held = if @in_hand().source() is some(source) { @place_of(source) } else { @held - 1 }
   _ = @rods.pop()
+}
+
+// Just the rod in hand, and the rods that went into it.
+pub fn Rack.without_spares(self) -> Rack {
+  claim result.in_hand() == @in_hand() and result.held == result.newest()
+  claim every rod in result.rods { is_in(rod, @in_hand()) }
+
+  rods = @rods[..@held + 1].filter(rod => @in_hand().contains(rod))
+  :plain(core) = rods[0] else panic("nothing went into the first of them")
+  Rack { core, rods, held: rods.size - 1 }
 }
 
 // The move that makes a rod from its source. That's none for a plain rod, or if its heart isn't

@@ -21,6 +21,25 @@ pub fn Rod.source(self) -> read Rod? {
   }
 }
 
+// Whether one rod is anywhere in the other's record, or is the whole of it.
+pub spec fn is_in(part: Rod, whole: Rod) -> Bool {
+  part == whole or match whole {
+    :plain(_) => false
+    :coated(inner, _) | :pinched(inner, _) => is_in(part, inner)
+    :bundled(petal, _, heart) => is_in(part, petal) or is_in(part, heart)
+  }
+}
+
+pub fn Rod.contains(self, part: Rod) -> Bool {
+  claim result == is_in(part, self)
+
+  self == part or match self {
+    :plain(_) => false
+    :coated(inner, _) | :pinched(inner, _) => inner.contains(part)
+    :bundled(petal, _, heart) => petal.contains(part) or heart.contains(part)
+  }
+}
+
 // Whether the outside of the rod is a round layer of this color.
 pub fn Rod.is_wrapped_in(self, color: Color) -> Bool {
   // A plain rod is a layer too, and a star or a bundle is never round.

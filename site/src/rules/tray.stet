@@ -7,7 +7,7 @@ import ./rod { Rod }
 
 must only panic explicitly
 
-// A finished rod is saved as the moves that made it. `is_set` is whether it goes in the
+// A finished rod is saved as its recipe, with no spares. `is_set` is whether it goes in the
 // paperweight.
 pub data Cane { name: Text, core: Color, moves: List<Origin>, is_set: Bool = true }
 pub data Tray { canes: List<Cane> = [] }
@@ -27,16 +27,16 @@ pub fn Cane.rod(self) -> Rod? {
 
 fn Cane.is_from(self, rack: Rack) -> Bool { @rod() == some(rack.in_hand()) }
 
-// Finds a rod that another tab may have moved, or kept under another name.
+// Finds a rod that another tab may have moved, or made in its own way.
 pub fn Tray.place_of(self, cane: Cane) -> Size? {
   claim if @canes.has(cane) { result is some(place) and @canes[place] == cane }
   claim if result is some(place) { place < @canes.size and @canes[place].rod() == cane.rod() }
   claim every other in @canes {
-    if other.core == cane.core and other.moves == cane.moves { result is not none }
+    if other.rod() == cane.rod() { result is not none }
   }
 
   if @canes.find(cane) is some(place) { return place }
-  @canes.find_where(other => other.core == cane.core and other.moves == cane.moves)
+  @canes.find_where(other => other.rod() == cane.rod())
 }
 
 pub fn Tray.holds(self, rack: Rack) -> Bool {
@@ -55,9 +55,14 @@ pub fn Tray.keep(edit self, name: Str, rack: Rack) {
     added.rod() == some(rack.in_hand()) and added.name == name and added.is_set
   }
 
-  if not @holds(rack) {
-    @canes.push(Cane { name, core: rack.core, moves: recipe.of(rack).moves })
+  // The same rod, however it was made, is in the tray once.
+  claim every added in @canes[old @canes.size..] {
+    every cane in old @canes { cane.rod() != added.rod() }
   }
+
+  if @holds(rack) { return }
+  kept = recipe.of(rack.without_spares())
+  @canes.push(Cane { name, core: kept.core, moves: kept.moves })
 }
 
 // Rods from the free bench are numbered in the order that they're kept.

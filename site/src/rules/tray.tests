@@ -52,3 +52,23 @@ test "one's own rods are numbered apart from the book's, and a repeat takes no n
   expect tray.canes.map(cane => (cane.name, cane.is_set))
     == [("My flower 1", false), ("Daisy", true), ("My flower 2", true)]
 }
+
+test "a rod is kept without its spares, and only once, in whatever order it was made" {
+  var heart_first = recipe.replay(:yellow, [
+    :dip(:green), :fresh(:red), :pinch(5), :fresh(:white), :bundle(6, 3), :dip(:blue),
+  ]) else panic("the moves can be made")
+  heart_first.take_up(:rod(5))
+  petal_first = recipe.replay(:white, [:fresh(:red), :pinch(5), :branch(0, :bundle(6, 2))])
+    else panic("the moves can be made")
+
+  var tray = Tray {}
+  tray.keep_own(heart_first)
+  tray.keep_own(petal_first)
+  expect tray.canes
+    == [Cane { name: "My flower 1", core: :red, moves: [:pinch(5), :fresh(:white), :bundle(6, 1)] }]
+  expect tray.set_rods() == [petal_first.in_hand()]
+
+  // Another tab's copy of it is found too.
+  other = Cane { name: "Theirs", core: :white, moves: recipe.of(petal_first).moves }
+  expect tray.place_of(other) == some(0)
+}
