@@ -2,9 +2,10 @@
 import json { Json }
 import ./glass { Color }
 import ./hint { Hint, hint_for }
-import ./level { Grade, Level, Tools, all_tools, stars_earned }
-import ./rack { Move, Rack, a_rod_has_one_history }
+import ./level { Grade, Level, Tools, all_tools_taking_up, stars_earned }
+import ./rack { Move, Pick, Rack, a_rod_has_one_history }
 import ./recipe { Origin, Recipe }
+import ./rod { Count, Rod }
 
 must only panic explicitly
 
@@ -22,14 +23,14 @@ pub type Bench {
   claim tools_of(@level).can_fill(@rack)
   claim if @level is some(level) { @rack.core == level.solution.core }
   // A matched rod is never worked further.
-  claim if @level is some(level) {
-    every place in 0..@rack.steps() { @rack.rods[place] != level.target() }
+  claim if @level is some(level) and @rack.rods.has(level.target()) {
+    @rack.in_hand() == level.target()
   }
   claim if @cleared is some(rack) {
-    @level is none and @spent == 0 and rack.steps() > 0 and all_tools.can_fill(rack)
+    @level is none and @spent == 0 and rack.steps() > 0 and all_tools_taking_up.can_fill(rack)
   }
 
-fn tools_of(level: Level?) -> Tools { level?.tools else all_tools }
+fn tools_of(level: Level?) -> Tools { level?.tools else all_tools_taking_up }
 
 pub fn Bench.for_level(level: Level) -> Bench {
   claim result.level == some(level) and result.spent == 0 and result.rack.rods.size == 1
@@ -43,26 +44,22 @@ pub fn Bench.free(core: Color) -> Bench {
   Bench { level: none, rack: Rack(core), spent: 0 }
 }
 
-// What's saved of an unfinished rod.
+// What's saved of an unfinished rack. `core`, `moves` and `held` are its recipe.
 pub data Draft {
   core: Color,
   moves: List<Origin>,
   spent: Int,
   has_hint: Bool,
   cleared: Recipe? = none,
+  held: Size? = none,
 }
 
 pub Draft is Json
 
 pub fn Bench.draft(self) -> Draft {
   cleared = @cleared.map(rack => recipe.of(rack))
-  Draft {
-    core: @rack.core,
-    moves: recipe.of(@rack).moves,
-    spent: @spent,
-    has_hint: @has_hint,
-    cleared,
-  }
+  Recipe { core, moves, held } = recipe.of(@rack)
+  Draft { core, moves, held, spent: @spent, has_hint: @has_hint, cleared }
 }
 
 // Returns none if the draft has been damaged, so that it isn't unfinished work on this level.
@@ -74,7 +71,7 @@ pub fn Bench.resume(level: Level?, draft: Draft) -> Bench? {
     }
   }
 
-  rack = try recipe.replay(draft.core, draft.moves)
+  rack = try Recipe { core: draft.core, moves: draft.moves, held: draft.held }.rack()
   if draft.spent < rack.steps() + (if draft.has_hint { 1 } else { 0 }) { return none }
   if not tools_of(level).can_fill(rack) { return none }
   if level is some(flower)
@@ -86,7 +83,7 @@ pub fn Bench.resume(level: Level?, draft: Draft) -> Bench? {
   if draft.cleared is some(written) {
     cleared = try written.rack()
     if level is not none or draft.spent > 0 or cleared.steps() == 0 { return none }
-    if not all_tools.can_fill(cleared) { return none }
+    if not all_tools_taking_up.can_fill(cleared) { return none }
     bench.cleared = cleared
   }
 
@@ -94,16 +91,19 @@ pub fn Bench.resume(level: Level?, draft: Draft) -> Bench? {
 }
 
 pub fn Bench.tools(self) -> Tools {
-  claim if @level is some(level) { result == level.tools } else { result == all_tools }
+  claim if @level is some(level) { result == level.tools } else { result == all_tools_taking_up }
 
   tools_of(@level)
 }
 
 pub fn Bench.is_matched(self) -> Bool {
-  claim result == (@level is some(level) and @rack.rods.last() == level.solution.rods.last())
+  // Every order of work that makes the target is a match, whatever else is on the rack.
+  claim result == (@level is some(level) and @rack.rods.has(level.target()))
 
-  // A right answer is never refused, and a rod with one wrong coat, count or heart never passes.
-  claim result == (@level is some(level) and @rack.rods == level.solution.rods) by {
+  // Without taking up there's just one way, so one wrong coat, count or heart never passes.
+  claim if @level is some(level) and not level.tools.takes_up {
+    result == (@rack.rods == level.solution.rods)
+  } by {
     if @level is some(level) and @rack.in_hand() == level.target() {
       a_rod_has_one_history(@rack, @rack.held, level.solution, level.solution.held)
     }
@@ -119,9 +119,11 @@ pub fn Bench.grade(self) -> Grade? {
     grade.stars == stars_earned(level, @spent)
   }
 
-  // Nobody who slipped or took a hint since they last started over is told that it can't be done in
-  // fewer.
-  claim if result is some(grade) { (grade == :flawless) == (@spent == @rack.steps()) }
+  // Nobody who slipped, made a spare or took a hint since they last started over is told that it
+  // can't be done in fewer.
+  claim if @level is some(level) and result is some(grade) {
+    (grade == :flawless) == (@spent == @rack.steps() and @rack.steps() == level.fewest_moves())
+  }
 
   level = try @level
   if @is_matched() { level.grade(@spent) } else { none }
@@ -130,6 +132,13 @@ pub fn Bench.grade(self) -> Grade? {
 // A matched rod is finished, so that a stray press can't spoil it or its count.
 pub fn Bench.allows(self, move: Move) -> Bool {
   not @is_matched() and @tools().offer(move) and @rack.allows(move)
+}
+
+// Whether there's a heart that this many copies could go around.
+pub fn Bench.can_bundle(self, petals: Count) -> Bool {
+  claim result == any heart in 0..@rack.rods.size { @allows(:bundle(petals, heart)) }
+
+  @allows(:bundle(petals, if @rack.held == 0 { 1 } else { 0 }))
 }
 
 // Returns false, and changes nothing, if the move isn't allowed.
@@ -153,11 +162,48 @@ pub fn Bench.make(edit self, move: Move) -> Bool {
   true
 }
 
-pub fn Bench.can_undo(self) -> Bool {
-  // There's always a way back to the plain rod, until the target is matched.
-  claim result == (@cleared is not none or (@rack.in_hand() is not :plain(_) and not @is_matched()))
+pub fn Bench.can_take_up(self, pick: Pick) -> Bool {
+  not @is_matched() and @tools().takes_up and match pick {
+    :rod(place) => place < @rack.rods.size
+    :fresh(color) => @tools().pots.has(color)
+  }
+}
 
-  @cleared is not none or (@rack.steps() > 0 and not @is_matched())
+// Returns false, and changes nothing, if that can't be taken up.
+pub fn Bench.take_up(edit self, pick: Pick) -> Bool {
+  claim result
+    == old (@tools().takes_up and not @is_matched() and match pick {
+      :rod(place) => @rack.rods.get(place) is not none
+      :fresh(color) => @tools().offer(:dip(color))
+    })
+
+  claim if result { @rack.grew_from(old @rack) } else { self == old self }
+  claim if result {
+    match pick {
+      :rod(place) => (old @rack.rods).get(place) == some(@rack.in_hand())
+      :fresh(color) => @rack.in_hand() == :plain(color)
+    }
+  }
+
+  // Taking up never loses a rod or costs a move.
+  claim every place, rod in old @rack.rods { @rack.rods.get(place) == some(rod) }
+  claim @spent == old @spent and @rack.steps() == old @rack.steps()
+
+  // It ends neither a hint nor the chance to undo Start over.
+  claim (@hint() is none) == (old @hint() is none)
+  claim @cleared == old @cleared and @level == old @level
+
+  if not @can_take_up(pick) { return false }
+  @rack.take_up(pick)
+  true
+}
+
+pub fn Bench.can_undo(self) -> Bool {
+  // There's always a way back to the first rod alone, until the target is matched.
+  claim result
+    == (@cleared is not none or (@rack.rods != [Rod.plain(@rack.core)] and not @is_matched()))
+
+  @cleared is not none or (@rack.rods.size > 1 and not @is_matched())
 }
 
 // This brings back the earlier rod, but not the move that was spent.
@@ -168,7 +214,7 @@ pub fn Bench.undo(edit self) {
   claim if old @cleared is some(cleared) {
     @rack == cleared
   } else if (old self).can_undo() {
-    @rack.rods == (old @rack.rods)[..old @rack.steps()]
+    @rack.stepped_back_from(old @rack)
   } else {
     self == old self
   }
@@ -181,11 +227,14 @@ pub fn Bench.undo(edit self) {
   }
 }
 
-pub fn Bench.start_over(edit self) {
-  claim @spent == 0 and @rack.steps() == 0
-  claim @rack.core == old @rack.core and @level == old @level
+pub fn Bench.can_start_over(self) -> Bool {
+  (@spent > 0 or @rack.rods.size > 1) and not @is_matched()
+}
 
-  // A plain rod is left as it was, so there's nothing new to bring back.
+pub fn Bench.start_over(edit self) {
+  claim @spent == 0 and @rack.rods == (old @rack.rods)[..1] and @level == old @level
+
+  // Plain rods can be had for nothing, so they never take the place of a cleared design.
   claim @cleared
     == if @level is none and old @rack.steps() > 0 { some(old @rack) } else { old @cleared }
 
@@ -195,24 +244,22 @@ pub fn Bench.start_over(edit self) {
   @has_hint = false
 }
 
-// Only a plain rod at the free bench can be swapped for another.
+// Only a rod that's alone at the free bench can be swapped for another.
+pub fn Bench.can_choose_core(self) -> Bool { @level is none and @rack.rods.size == 1 }
+
 pub fn Bench.choose_core(edit self, core: Color) {
   claim @cleared == old @cleared and @level == old @level
-  claim if @level is none and old @rack.steps() == 0 {
+  claim if @level is none and old @rack.rods.size == 1 {
     @rack.rods == [:plain(core)] and @spent == 0
   } else {
     self == old self
   }
 
-  if @level is none and @rack.steps() == 0 {
-    self = Bench { ..Bench.free(core), cleared: @cleared }
-  }
+  if @can_choose_core() { self = Bench { ..Bench.free(core), cleared: @cleared } }
 }
 
 // Whether there's anything here to come back to.
-pub fn Bench.is_unfinished(self) -> Bool {
-  (@spent > 0 or @cleared is not none) and not @is_matched()
-}
+pub fn Bench.is_unfinished(self) -> Bool { @can_start_over() or @cleared is not none }
 
 pub fn Bench.can_buy_hint(self) -> Bool {
   claim result == (@level is not none and not @is_matched() and @hint() is none)

@@ -78,3 +78,24 @@ test "the right moves in the wrong order are never a match" {
     expect not bench.is_matched()
   }
 }
+
+test "taking up is free, and is refused for a rod that isn't there or where it isn't offered" {
+  var free = Bench.free(:yellow), flower = red_star()
+  expect free.take_up(:fresh(:white)) and free.take_up(:rod(0)) and not free.take_up(:rod(2))
+  expect free.spent == 0 and free.is_unfinished() and free.can_bundle(6)
+  expect flower.make(:dip(:red))
+  expect not flower.take_up(:rod(0)) and not flower.take_up(:fresh(:blue))
+}
+
+test "plain rods never take the place of a cleared rack, and choosing a core doesn't lose them" {
+  var bench = Bench.free(:yellow)
+  expect bench.make(:pinch(5)) and bench.take_up(:fresh(:white)) and bench.take_up(:rod(0))
+  design = copy bench.rack
+  bench.start_over()
+  expect bench.take_up(:fresh(:blue))
+  bench.choose_core(:red)
+  expect bench.rack.rods == [:plain(:yellow), :plain(:blue)]
+  bench.start_over()
+  bench.undo()
+  expect bench.rack == design
+}

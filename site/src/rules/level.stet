@@ -5,10 +5,17 @@ import ./rod { Count, Rod }
 
 must only panic explicitly
 
-// The pots to dip in, the star molds to pinch with, and the sizes of bundle.
-pub data Tools { pots: List<Color>, molds: List<Count> = [], bundles: List<Count> = [] }
+// The pots to dip in, the star molds to pinch with, and the sizes of bundle. `takes_up` is whether
+// the player may take up another rod.
+pub data Tools {
+  pots: List<Color>,
+  molds: List<Count> = [],
+  bundles: List<Count> = [],
+  takes_up: Bool = false,
+}
 
 pub const all_tools = Tools { pots: Color.all, molds: [4, 5, 6, 8, 12], bundles: [4, 5, 6, 8, 12] }
+pub const all_tools_taking_up = Tools { ..all_tools, takes_up: true }
 
 pub fn Tools.offer(self, move: Move) -> Bool {
   claim result
@@ -23,11 +30,10 @@ pub fn Tools.offer(self, move: Move) -> Bool {
   }
 }
 
-// Whether there's a tool for the last thing that was done to the rod.
+// Whether there's a tool for the last thing that was done to the rod, or a pot for a plain one.
 pub fn Tools.can_finish(self, rod: Rod) -> Bool {
   match rod {
-    :plain(_) => false
-    :coated(_, color) => @pots.has(color)
+    :plain(color) | :coated(_, color) => @pots.has(color)
     :pinched(_, points) => @molds.has(points)
     :bundled(_, petals, _) => @bundles.has(petals)
   }
@@ -35,7 +41,8 @@ pub fn Tools.can_finish(self, rod: Rod) -> Bool {
 
 // Whether these tools could have filled the rack, from its first rod.
 pub fn Tools.can_fill(self, rack: Rack) -> Bool {
-  rack.is_straight() and every place in 1..rack.rods.size { @can_finish(rack.rods[place]) }
+  (@takes_up or rack.is_straight())
+    and every place in 1..rack.rods.size { @can_finish(rack.rods[place]) }
 }
 
 // A target is never written down by itself. It's whatever the solution makes.

@@ -117,19 +117,19 @@ fn Rack.hold(edit self, take rod: Rod) {
   if @held == @rods.size { @rods.push(rod) }
 }
 
+// Undo takes up the newest rod. If that's in hand, it removes it, and takes up the one that it was
+// made from, or for a plain rod the newest left.
+pub spec fn Rack.stepped_back_from(self, later: Rack) -> Bool {
+  if later.held < later.newest() { return @rods == later.rods and @held == @newest() }
+  @rods + [later.in_hand()] == later.rods and match later.in_hand() {
+    :plain(_) => @held == @newest()
+    :coated(inner, _) | :pinched(inner, _) | :bundled(inner, _, _) => @in_hand() == inner
+  }
+}
+
 pub fn Rack.step_back(edit self) {
   require @rods.size > 1
-  claim @core == old @core
-  claim if old @held < old @newest() {
-    @rods == old @rods and @held == @newest()
-  } else {
-    @rods == (old @rods)[..old @newest()]
-      and if (old self).in_hand().source() is some(source) {
-        @in_hand() == source
-      } else {
-        @held == @newest()
-      }
-  }
+  claim @stepped_back_from(old self)
 
   if @held < @newest() {
     @held = @newest()
