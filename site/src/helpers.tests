@@ -28,6 +28,11 @@ pub fn status(tab: BrowserTab) -> Text { tab.texts(css(".rack [role=status]")).j
 
 pub fn in_hand(tab: BrowserTab) -> Text { tab.attribute(css("#in-hand"), "aria-label") else "" }
 
+// How many rods the rack has, and the number of the one that's marked as in hand.
+pub fn rack(tab: BrowserTab) -> (Int, Text) {
+  (tab.count(css("#rack li")), tab.texts(css("#rack [aria-current=true]")).join("|"))
+}
+
 pub fn open_flower(tab: BrowserTab, name: Str) {
   tab.click("Pattern book")
   tab.click(css(".pattern strong", text: name))

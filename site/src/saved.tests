@@ -63,7 +63,12 @@ test "whatever was pressed last, a reload leaves the work as it was" {
     expect work_on_show(tab) == before
   }
 
-  extras: List<Text> = if flower == "Free bench" { ["Start from", "Set it"] } else { ["Hint"] }
+  extras: List<Text> = if flower == "Free bench" {
+    ["Start from", "Set it", "Take up"]
+  } else {
+    ["Hint"]
+  }
+
   for button in extras + ["Dip in", "Pinch to", "Around rod", "Undo", "Start over"] {
     expect pressed.has(button)
   }

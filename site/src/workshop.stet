@@ -3,7 +3,7 @@ import ./motion
 import ./rules/bench { Bench }
 import ./rules/glass { Color }
 import ./rules/job as jobs { Job }
-import ./rules/rack { Move }
+import ./rules/rack { Move, Pick }
 import ./rules/rod { Count }
 import ./saved
 import ./screens
@@ -25,11 +25,13 @@ pub var tried_heart: Size? = none
 pub var remark = ""
 
 // A waiting bundle can always be finished, and only tries on a heart that it could have.
-tested claim if @cut is some(petals) { @bench.allows(:bundle(petals, @tried_heart else 0)) }
-tested claim @cut is not none or @tried_heart is none
+tested claim if @cut is some(petals) { @bench.can_bundle(petals) }
+tested claim if @tried_heart is some(heart) {
+  @cut is some(petals) and @bench.allows(:bundle(petals, heart))
+}
 
 pub live hinted_move: Move? = if @bench.hint() is some(:make(move)) { move } else { none }
-pub live can_keep = @job == :free and @bench.rack.steps() > 0 and @cut is none
+pub live can_keep = @job == :free and @bench.rack.in_hand().is_worked() and @cut is none
 
 pub fn open(chosen: Job) {
   if @bench.is_unfinished() { @set_aside[@job] = @bench }
@@ -45,12 +47,15 @@ fn saved_bench(chosen: Job) -> Bench {
 }
 
 pub fn make(move: Move) {
-  steps_before = @bench.rack.steps()
+  (held_before, steps_before) = (@bench.rack.held, @bench.rack.steps())
   if not @bench.make(move) { return }
   if @bench.is_matched() { saved.record_match(@bench) }
   save_and_tidy_up()
-  has_melted = @bench.rack.steps() == steps_before
+  has_melted = @bench.rack.held == held_before
   @remark = remark_on(move, has_melted: has_melted)
+  if not has_melted and @bench.rack.steps() == steps_before {
+    @remark.add(" That's rod {@bench.rack.held + 1} again.")
+  }
 
   // A bundle's petals have already spread, while it waited for its heart.
   motion.heat_up(reshapes: not has_melted and move is not :bundle(_, _))
@@ -62,6 +67,18 @@ fn remark_on(move: Move, has_melted: Bool = false) -> Text {
     :dip(color) => "Dipped in {color.name}."
     :pinch(points) => "Pinched to {points} points."
     :bundle(petals, heart) => "Bundled {petals} copies around rod {heart + 1}."
+  }
+}
+
+pub fn take_up(pick: Pick) {
+  rods_before = @bench.rack.rods.size
+  if not @bench.take_up(pick) { return }
+  save_and_tidy_up()
+  number = @bench.rack.held + 1
+  @remark = match pick {
+    :rod(_) => "Took up rod {number}."
+    :fresh(color) if number > rods_before => "Took up a fresh {color.name} rod, as rod {number}."
+    :fresh(color) => "Took up rod {number}, which is plain {color.name}."
   }
 }
 
@@ -87,10 +104,11 @@ pub fn bundle_around(heart: Size) {
 pub fn undo() {
   if @cut is not none { return cancel_cut() }
   if not @bench.can_undo() { return }
+  steps_before = @bench.rack.steps()
   @bench.undo()
   save_and_tidy_up()
-  @remark = "Back to rod {@bench.rack.steps() + 1}."
-  if @job != :free { @remark.add(" The move still counts.") }
+  @remark = "Back to rod {@bench.rack.held + 1}."
+  if @job != :free and @bench.rack.steps() < steps_before { @remark.add(" The move still counts.") }
 }
 
 pub fn buy_hint() {

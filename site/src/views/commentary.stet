@@ -6,12 +6,16 @@ import ../workshop
 pub fn status() -> Text {
   bench = workshop.bench
   if workshop.cut is some(petals) {
-    return "Pick an earlier rod for the {petals} copies to go around."
+    return "Pick {any_heart()} for the {petals} copies to go around."
   }
 
   if bench.is_matched() { return "It's a match!" }
   if bench.hint() is some(hint) { return "Hint: {advice(hint)}." }
-  if bench.rack.steps() == most_steps { return "The rod is drawn as fine as it will go." }
+  if bench.rack.steps() == most_steps {
+    if bench.rack.is_straight() { return "The rod is drawn as fine as it will go." }
+    return "{workshop.remark} The rack has all its {most_steps} steps, so undo to make room.".trim()
+  }
+
   if bench.spent == 0 {
     way_back = if bench.cleared is none {
       ""
@@ -19,7 +23,7 @@ pub fn status() -> Text {
       " Undo brings back the one that you cleared."
     }
 
-    return "You have a plain {bench.rack.core.name} rod.{way_back}"
+    return "You have a plain {bench.rack.in_hand().description()}.{way_back}"
   }
 
   if bench.level is some(level) and bench.rack.steps() >= level.fewest_moves() {
@@ -27,6 +31,11 @@ pub fn status() -> Text {
   }
 
   workshop.remark
+}
+
+// Which rods a bundle can go around.
+pub fn any_heart() -> Str {
+  if workshop.bench.tools().takes_up { "another rod" } else { "an earlier rod" }
 }
 
 fn advice(hint: Hint) -> Text {

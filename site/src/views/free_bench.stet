@@ -11,7 +11,7 @@ pub view FreeHeading() {
     <p class="eyebrow">"No target, every tool"</p>
     <h2>"Free bench"</h2>
   </hgroup>
-  <fieldset aria-label="Start from" disabled={@rack.steps() > 0}>
+  <fieldset aria-label="Start from" disabled={not workshop.bench.can_choose_core()}>
     <span>"Start from"</span>
     for color in Color.all {
       <button

@@ -1,5 +1,6 @@
 ol {
   display: flex;
+  flex-wrap: wrap;
   gap: 2px;
   margin: 0;
   padding: 6px;
@@ -11,7 +12,9 @@ ol {
 }
 
 ol.choosing { border-color: var(--ember) }
-li { flex: 0 1 64px; min-width: 0; margin: 0 }
+
+/* The samples shrink to share one row, until they'd be too small to read. */
+li { flex: 0 0 clamp(36px, 100% / var(--rods) - 2px, 64px); min-width: 0; margin: 0 }
 
 .sample {
   display: grid;
@@ -19,17 +22,20 @@ li { flex: 0 1 64px; min-width: 0; margin: 0 }
   width: 100%;
   padding: 4px 4px 0;
   border-radius: 10px;
-  text-align: center;
   font-size: 0.75rem;
   color: var(--muted-foreground);
 }
 
-.in-hand .sample { color: var(--foreground) }
+.number { display: flex; gap: 2px; align-items: center; justify-content: center; line-height: 1.5 }
+.number :global(svg) { width: 1em; height: 1em }
+
+button.sample { cursor: pointer }
+button.sample:hover { background: #ffffff1a }
+.in-hand .sample { background: #ffffff1f; box-shadow: inset 0 0 0 1px #ffffff80; color: var(--foreground) }
 .choosing .in-hand { opacity: 0.3 }
-button.sample { background: #ff9d4222; color: var(--ember); cursor: pointer }
-button.sample:hover { background: #ff9d4255 }
+button.heart { background: #ff9d4222; color: var(--ember) }
+button.heart:hover { background: #ff9d4255 }
 
 @media (width < 900px) {
-  ol { flex-wrap: wrap }
   li { flex-basis: min(56px, 12.5% - 2px) }
 }

@@ -5,6 +5,7 @@ import ../paint/shapes
 import ../rules/rack { Move }
 import ../rules/rod { Count }
 import ../workshop
+import ./commentary
 
 pub view Tools() {
   live tools = workshop.bench.tools()
@@ -32,7 +33,7 @@ pub view Tools() {
   }
   if not @tools.bundles.is_empty() {
     <fieldset class="shapes">
-      <legend>"Bundle" <small>"Copies around an earlier rod"</small></legend>
+      <legend>"Bundle" <small>"Copies around {commentary.any_heart()}"</small></legend>
       for petals in @tools.bundles { <Bundle petals={petals}/> }
     </fieldset>
   }
@@ -66,7 +67,7 @@ view Bundle(petals: Count) {
     class.hinted={workshop.hinted_move is some(:bundle(hinted, _)) and hinted == petals}
     aria-label="Bundle {petals} copies"
     aria-pressed={workshop.cut == some(petals)}
-    disabled={not workshop.bench.allows(:bundle(petals, 0))}
+    disabled={not workshop.bench.can_bundle(petals)}
     on.click={choose()}
   >
     <svg viewBox="-1 -1 2 2" aria-hidden="true">

@@ -8,6 +8,7 @@ import ../saved
 import ../workshop
 import ./commentary
 import ./free_bench { FreeHeading, KeepButton }
+import ./fresh_rods { FreshRods }
 import ./in_hand { InHand }
 import ./outcome { Outcome }
 import ./pictures { Slice }
@@ -35,6 +36,7 @@ pub view Workbench() {
     <div class="rack">
       <p role="status">{commentary.status()}</p>
       <Samples/>
+      if workshop.bench.tools().takes_up { <FreshRods/> }
     </div>
     <aside>
       // The result waits for the glass to cool, so that a double click can't press one of its
@@ -108,7 +110,7 @@ view Corrections() {
       if workshop.cut is none { "Undo" } else { "Cancel" }
     </button>
     <button
-      disabled={workshop.bench.spent == 0 or workshop.bench.is_matched()}
+      disabled={not workshop.bench.can_start_over()}
       on.click={workshop.start_over()}
     >
       <Icon name={icons.rotate_ccw}/>
