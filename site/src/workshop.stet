@@ -31,6 +31,7 @@ tested claim if @tried_heart is some(heart) {
 }
 
 pub live hinted_move: Move? = if @bench.hint() is some(:make(move)) { move } else { none }
+pub live hinted_pick: Pick? = if @bench.hint() is some(:take_up(pick)) { pick } else { none }
 pub live can_keep = @job == :free and @bench.rack.in_hand().is_worked() and @cut is none
 
 pub fn open(chosen: Job) {

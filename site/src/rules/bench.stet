@@ -284,27 +284,41 @@ pub fn Bench.buy_hint(edit self) {
 pub fn Bench.hint(self) -> Hint? {
   claim (result is not none) == (@has_hint and @level is not none and not @is_matched())
 
-  // A suggested move is one that the bench will take, and the next of a solution that's been
-  // followed so far.
+  // A suggested move is one that the bench will take, and it makes a missing part.
   claim if @level is some(level) and result is some(:make(move)) {
-    @allows(move)
-      and @rack.steps() < level.fewest_moves()
-      and @rack.rods == level.solution.rods[..@rack.rods.size]
-      and @rack.would_make(move, level.solution.rods[@rack.rods.size])
+    @allows(move) and any part in level.solution.rods {
+      not @rack.rods.has(part) and @rack.would_make(move, part)
+    }
   }
 
-  // Undo can reach the rod that's named, which was right, and every rod since then is wrong.
-  claim if @level is some(level) and result is some(:go_back(place)) {
-    @can_undo()
-      and place < @rack.steps()
-      and @rack.rods[place] == level.solution.rods[place]
-      and every later in place + 1..=@rack.steps() {
-        not level.solution.rods.has(@rack.rods[later])
-      }
+  claim if result is some(:take_up(pick)) { @can_take_up(pick) }
+
+  // With taking up, it says to undo only when the missing parts don't fit, and no further than
+  // that.
+  claim if @level is some(level) and level.tools.takes_up and result is some(hint) {
+    kept = if hint is :go_back(place) { place + 1 } else { @rack.rods.size }
+    steps_needed(@rack.rods[..kept], level) <= 14
+      and every more in kept + 1..=@rack.rods.size { steps_needed(@rack.rods[..more], level) > 14 }
   }
+
+  // Without it, the rod that's named was right, and every rod since then is wrong.
+  claim if @level is some(level) and not level.tools.takes_up and result is some(hint) {
+    kept = if hint is :go_back(place) { place + 1 } else { @rack.rods.size }
+    @rack.rods[..kept] == level.solution.rods[..kept]
+      and every rod in @rack.rods[kept..] { not level.solution.rods.has(rod) }
+  }
+
+  // Undo can reach the rod that's named.
+  claim if result is some(:go_back(place)) { @can_undo() and place < @rack.newest() }
 
   level = try @level
   if @has_hint and not @is_matched() { hint_for(@rack, level) } else { none }
+}
+
+// The worked rods that these would come to, with the target's missing parts.
+pub spec fn steps_needed(rods: [Rod], level: Level) -> Int {
+  rods.count(rod => rod.is_worked())
+    + level.solution.rods.count(rod => rod.is_worked() and not rods.has(rod))
 }
 
 // Nobody can match a target in fewer moves than the page calls the fewest.

@@ -1,6 +1,7 @@
 import ./bench { Bench }
 import ./book
-import ./level { all_tools }
+import ./level { Tools, all_tools }
+import ./recipe
 
 // Any move at all, with few enough choices that many are right.
 type Slip = pot(u8) | mold(u8) | bundle(u8, u8)
@@ -26,6 +27,7 @@ test "following the hints reaches the target, from any mess" (
     bench.buy_hint()
     match bench.hint() else break {
       :make(move) => expect bench.make(move)
+      :take_up(rod) => expect bench.take_up(rod)
       :go_back(_) => bench.undo()
     }
   }
@@ -62,4 +64,33 @@ test "a hint costs the third star, and there's none for a matched rod or for fre
   expect bench.spent == 4 and bench.hint() is none and bench.grade()?.stars == some(2)
   free.buy_hint()
   expect free == Bench.free(:red)
+}
+
+// Neither this flower's heart nor its petal is on a new rack.
+fn bench_for_two_fresh_rods() -> Bench {
+  solution = recipe.replay(:yellow, [:fresh(:red), :fresh(:white), :bundle(6, 1), :bundle(6, 0)])
+  tools = Tools { pots: [:white, :red, :blue], bundles: [6], takes_up: true }
+  level = Level.of("Test", "", tools, solution else panic("the moves can be made"))
+  Bench.for_level(level else panic("the tools are offered"))
+}
+
+test "one hint names a fresh heart, then the petal, and then the move" {
+  var bench = bench_for_two_fresh_rods()
+  bench.buy_hint()
+  expect bench.hint() == some(Hint.take_up(:fresh(:red)))
+  expect bench.take_up(:fresh(:red)) and bench.hint() == some(Hint.take_up(:fresh(:white)))
+  expect bench.take_up(:fresh(:white)) and bench.hint() == some(Hint.make(:bundle(6, 1)))
+  expect bench.take_up(:rod(0)) and bench.hint() == some(Hint.take_up(:rod(2)))
+  expect bench.spent == 1
+}
+
+test "a hint only undoes the spares that leave no room, and keeps the plain rods before them" {
+  var bench = bench_for_two_fresh_rods()
+  for _ in 0..6 { expect bench.make(:dip(:red)) and bench.make(:dip(:blue)) }
+  expect bench.take_up(:fresh(:blue)) and bench.make(:dip(:red)) and bench.take_up(:rod(0))
+  bench.buy_hint()
+  expect bench.hint() == some(Hint.go_back(13))
+  bench.undo()
+  bench.undo()
+  expect bench.rack.rods.size == 14 and bench.hint() == some(Hint.take_up(:fresh(:red)))
 }

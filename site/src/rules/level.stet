@@ -1,7 +1,7 @@
 // A level is a target, and the tools to make it with.
 import ./glass { Color }
 import ./rack { Move, Rack }
-import ./rod { Count, Rod }
+import ./rod { Count, Rod, is_in }
 
 must only panic explicitly
 
@@ -55,15 +55,21 @@ pub type Level {
   // Every target is made using only the tools offered in its level.
   claim @tools.can_fill(@solution)
   claim @solution.steps() > 0
+  // The solution has no spares, so its steps are the target's parts.
+  claim every rod in @solution.rods { is_in(rod, @solution.in_hand()) }
 
-// Returns none if the solution needs a tool that isn't offered, or has nothing to do.
+// Returns none if the solution needs a tool that isn't offered, has a spare, or has nothing to do.
 pub fn Level.of(name: Str, note: Str, tools: Tools, solution: Rack) -> Level? {
-  claim (result is not none) == (solution.steps() > 0 and tools.can_fill(solution))
+  claim (result is not none)
+    == (solution.steps() > 0
+      and tools.can_fill(solution)
+      and solution.rods.all(rod => is_in(rod, solution.in_hand())))
   claim if result is some(level) {
     level.name == name and level.tools == tools and level.solution == solution
   }
 
   if solution.steps() == 0 or not tools.can_fill(solution) { return none }
+  if not solution.rods.all(rod => solution.in_hand().contains(rod)) { return none }
   Level { name, note, tools, solution }
 }
 

@@ -27,3 +27,12 @@ test "the count allows one more slip from seven moves up" {
   expect [6, 7, 8, 9].map(moves => levels[1].grade(moves).stars) == [3, 2, 1, 1]
   expect [7, 8, 9, 10].map(moves => levels[2].grade(moves).stars) == [3, 2, 2, 1]
 }
+
+test "a level is refused if it needs taking up or a pot that isn't offered, or has a spare" {
+  apart: List<Origin> = [:fresh(:white), :bundle(6, 0)]
+  tools = Tools { pots: [:white], bundles: [6], takes_up: true }
+  expect level_of(tools, apart)?.fewest_moves() == some(1)
+  expect level_of(Tools { ..tools, takes_up: false }, apart) is none
+  expect level_of(Tools { ..tools, pots: [:red] }, apart) is none
+  expect level_of(tools, [:dip(:white), :fresh(:white), :bundle(6, 0)]) is none
+}

@@ -3,22 +3,30 @@
 import ./bench { Bench }
 import ./glass { Color }
 import ./level { Level }
+import ./rod { Rod }
 import ./shelf { Shelf }
 
-// The count can always be beaten, since the bench takes the solution's moves one by one.
+// The count can always be beaten, since the bench can make the solution's rods one by one.
 pub fn play_the_solution(level: Level) -> Bench {
   claim never panics except ["deep values"]
   claim result.grade() == some(:flawless) and result.spent < level.count_to_beat()
 
   var bench = Bench.for_level(level)
-  for step, move in level.solution.moves() {
-    invariant bench.level == some(level) and bench.spent == step
-    invariant bench.rack.rods == level.solution.rods[..step + 1]
+  for place in 1..level.solution.rods.size {
+    invariant bench.level == some(level) and bench.spent == bench.rack.steps()
+    invariant bench.rack.rods == level.solution.rods[..place]
 
-    if not bench.make(move) { panic("the bench takes each move of the solution") }
+    if not add(edit bench, level.solution.rods[place]) { panic("the bench takes each rod") }
   }
 
   bench
+}
+
+fn add(edit bench: Bench, rod: Rod) -> Bool {
+  if rod is :plain(color) { return bench.take_up(:fresh(color)) }
+  source = bench.rack.rods.find(rod.source() else return false) else return false
+  if source != bench.rack.held and not bench.take_up(:rod(source)) { return false }
+  bench.make(bench.rack.move_for(rod) else return false)
 }
 
 // No design is lost to Start over at the free bench, even if the player tries other cores, and
@@ -36,47 +44,24 @@ pub fn start_over_by_mistake(design: Bench, cores: [Color], edit shelf: Shelf) -
   bench
 }
 
-// Doing as each hint says reaches the target from any mess. It takes 28 hints at most, which is 14
-// steps back and 14 forward.
+// Doing as each hint says reaches the target from any mess, and takes 14 hints at most.
 pub fn follow_the_hints(take mess: Bench) -> Bench {
   require mess.level is not none
   claim result.is_matched() and result.level == old mess.level
 
   var bench = mess
-  for round in 0..28 {
-    invariant bench.is_matched() or steps_to_go(bench) <= 28 - round
-
+  for _ in 0..14 {
     if not bench.is_matched() { follow_a_hint(edit bench) }
   }
 
   bench
 }
 
+// One hint goes through any undoing, and at most two rods to take up, as far as its move.
 fn follow_a_hint(edit bench: Bench) {
-  proved require bench.level is not none and not bench.is_matched()
-  claim bench.level == old bench.level
-  claim steps_to_go(bench) < steps_to_go(old bench)
-
   bench.buy_hint()
-  spec before = bench
-  match bench.hint() else return {
-    :make(move) => _ = bench.make(move)
-    :go_back(_) => {
-      // Only a wrong rod is undone, so no progress is lost.
-      prove not is_on_course(before)
-      bench.undo()
-    }
-  }
-}
-
-spec fn is_on_course(bench: Bench) -> Bool {
-  bench.level is some(level)
-    and bench.rack.steps() <= level.fewest_moves()
-    and bench.rack.in_hand() == level.solution.rods[bench.rack.steps()]
-}
-
-// A wrong rod may have to be undone all the way.
-spec fn steps_to_go(bench: Bench) -> Int {
-  (steps, fewest) = (bench.rack.steps(), bench.level?.fewest_moves() else 0)
-  if is_on_course(bench) { fewest - steps } else { steps + fewest }
+  while bench.hint() is some(:go_back(_)) { bench.undo() }
+  if bench.hint() is some(:take_up(heart)) { _ = bench.take_up(heart) }
+  if bench.hint() is some(:take_up(petal)) { _ = bench.take_up(petal) }
+  if bench.hint() is some(:make(move)) { _ = bench.make(move) }
 }

@@ -1,5 +1,6 @@
 // The line under the slices, which says how things stand and what to do next.
-import ../rules/hint { Hint }
+import ../rules/bench { Bench }
+import ../rules/hint { Hint, can_reach }
 import ../rules/rack { most_steps }
 import ../workshop
 
@@ -26,11 +27,18 @@ pub fn status() -> Text {
     return "You have a plain {bench.rack.in_hand().description()}.{way_back}"
   }
 
-  if bench.level is some(level) and bench.rack.steps() >= level.fewest_moves() {
+  if is_plainly_lost(bench) {
     return "{workshop.remark} This can't become the target now, so undo or take a hint.".trim()
   }
 
   workshop.remark
+}
+
+// This goes by the room that's left, so it doesn't give away a wrong move as soon as it's made.
+fn is_plainly_lost(bench: Bench) -> Bool {
+  level = bench.level else return false
+  if level.tools.takes_up { return not can_reach(bench.rack.rods, level) }
+  bench.rack.steps() >= level.fewest_moves()
 }
 
 // Which rods a bundle can go around.
@@ -43,6 +51,10 @@ fn advice(hint: Hint) -> Text {
     :make(:dip(color)) => "dip it in {color.name}"
     :make(:pinch(points)) => "pinch it to {points} points"
     :make(:bundle(petals, heart)) => "bundle {petals} copies around rod {heart + 1}"
+    :take_up(:rod(place)) => "take up rod {place + 1}"
+    :take_up(:fresh(color)) => "take up a fresh {color.name} rod"
+    :go_back(place) if workshop.bench.tools().takes_up =>
+      "undo back to rod {place + 1}, to make room for the missing parts"
     :go_back(place) => "undo back to rod {place + 1}, the last one that was right"
   }
 }

@@ -13,6 +13,7 @@ pub view FreshRods() {
       for color in workshop.bench.tools().pots {
         <button
           class="ghost"
+          class.hinted={workshop.hinted_pick is some(:fresh(hinted)) and hinted == color}
           aria-label="Take up a fresh {color.name} rod"
           on.click={workshop.take_up(:fresh(color))}
         >

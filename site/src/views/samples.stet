@@ -50,6 +50,7 @@ view Heart(place: Size, rod: Rod) {
 view ToTakeUp(place: Size, rod: Rod) {
   <button
     class="plain sample"
+    class.hinted={workshop.hinted_pick is some(:rod(hinted)) and hinted == place}
     aria-label="Take up rod {place + 1}"
     aria-description={rod.description()}
     aria-pressed={place == workshop.bench.rack.held}
