@@ -1,4 +1,5 @@
 import ./book
+import ./helpers { add_rod }
 
 fn red_star() -> Bench {
   solution = recipe.replay(:yellow, [:dip(:red), :pinch(5)]) else panic("the moves can be made")
@@ -44,33 +45,38 @@ test "free work has every tool, and nothing to match" {
   expect bench.grade() is none
 }
 
-// Every other move that the level offers at this step of its solution.
-fn slips(level: Level, step: Size) -> List<Move> {
+// Every other move that the level offers for the rod at this place in its solution.
+fn slips(level: Level, place: Size) -> List<Move> {
+  rod = level.solution.rods[place]
+  right = level.solution.move_for(rod) else return []
   var moves = level.tools.pots.map(color => Move.dip(color))
   moves += level.tools.molds.map(points => Move.pinch(points))
   for petals in level.tools.bundles {
-    for heart in 0..step { moves.push(:bundle(petals, heart)) }
+    for heart, other in level.solution.rods[..place] {
+      if some(other) != rod.source() { moves.push(:bundle(petals, heart)) }
+    }
   }
 
-  moves.filter(move => move != level.solution.moves()[step])
+  moves.filter(move => move != right)
 }
 
 test "one wrong coat, count or heart anywhere in a flower is never a match" {
   level = book.levels[each(0..book.levels.size)]
-  for wrong_step in 0..level.fewest_moves() {
-    for slip in slips(level, wrong_step) {
+  for wrong in 1..level.solution.rods.size {
+    for slip in slips(level, wrong) {
       var bench = Bench.for_level(level)
-      for step, move in level.solution.moves() {
-        // A slip that melts in leaves the rack short, so a later heart may not be there.
-        expect bench.make(if step == wrong_step { slip } else { move }) or bench.rack.steps() < step
+      for place in 1..level.solution.rods.size {
+        // A slip that adds no rod leaves the rack short, so a later heart may not be there.
+        expect add_rod(edit bench, level, place, slip: if place == wrong { slip } else { none })
+          or bench.rack.rods.size < place
         expect not bench.is_matched() and bench.grade() is none
       }
     }
   }
 }
 
-test "the right moves in the wrong order are never a match" {
-  level = book.levels[each(0..book.levels.size)]
+test "without taking up, the right moves in the wrong order are never a match" {
+  level = book.levels[each(0..16)]
   for step in 1..level.fewest_moves() {
     var bench = Bench.for_level(level), moves = copy level.solution.moves()
     moves.swap(step - 1, step)

@@ -130,4 +130,23 @@ pub const levels: List<Level> = [
       :bundle(8, 6), :dip(:pink), :pinch(8), :dip(:violet),
     ],
   ),
+  page(
+    "Marguerite",
+    "These petals have no heart in them. Make the heart first, and then take up a fresh rod, from under the rack, to bundle around it.",
+    Tools { pots: [:white, :yellow, :red, :green], bundles: [6, 8], takes_up: true },
+    :yellow,
+    [:dip(:red), :fresh(:white), :bundle(8, 1), :dip(:green)],
+  ),
+  page(
+    "Columbine",
+    "The heart and the petals begin alike, so make that rod just once. Press it on the rack to take it up again, which isn't a move.",
+    Tools {
+      pots: [:white, :violet, :blue, :green],
+      molds: [5, 6],
+      bundles: [5, 6],
+      takes_up: true,
+    },
+    :yellow,
+    [:dip(:white), :pinch(5), :branch(1, :dip(:violet)), :bundle(5, 2), :dip(:green)],
+  ),
 ]

@@ -1,24 +1,25 @@
 import codec
 import sha256
 import ./bench { Bench }
+import ./helpers { add_rod }
 
 test "each level can be finished at the bench, in the fewest moves" {
   level = levels[each(0..levels.size)]
   var bench = Bench.for_level(level)
-  for move in level.solution.moves() { expect bench.make(move) }
+  for place in 1..level.solution.rods.size { expect add_rod(edit bench, level, place) }
   expect bench.grade()?.stars == some(3)
 }
 
 test "no two levels share a name or a target" {
-  expect levels.size == 16
-  expect Set.of(levels.map(level => level.name)).size == 16
-  expect Set.of(levels.map(level => level.target().description())).size == 16
+  expect levels.size == 18
+  expect Set.of(levels.map(level => level.name)).size == 18
+  expect Set.of(levels.map(level => level.target().description())).size == 18
 }
 
 test "no target has a coat that only a seam tells from the glass under it" {
   solution = levels[each(0..levels.size)].solution
-  for step, move in solution.moves() {
-    if move is :dip(color) { expect not solution.rods[step].shows_outside(color) }
+  for rod in solution.rods {
+    if rod is :coated(inner, color) { expect not inner.shows_outside(color) }
   }
 }
 
@@ -37,5 +38,6 @@ test "each name stands for the target that it always has" {
       "Poinsettia 3dc237fe",
       "Sunflower 655c275d", "Hydrangea f87305e4", "Star jasmine b424df7f", "Passionflower cea9255c",
       "Lotus f990e0aa", "Rose window 5218f748", "Queen Anne's lace 0999a302", "Millefiori 8cf0eeaa",
+      "Marguerite 391c7f40", "Columbine 5e329774",
     ]
 }

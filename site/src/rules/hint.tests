@@ -1,16 +1,19 @@
 import ./bench { Bench }
 import ./book
+import ./helpers { add_rod }
 import ./level { Tools, all_tools }
 import ./recipe
 
-// Any move at all, with few enough choices that many are right.
-type Slip = pot(u8) | mold(u8) | bundle(u8, u8)
+// Anything at all, with few enough choices that many are right.
+type Slip = pot(u8) | mold(u8) | bundle(u8, u8) | rod(u8) | fresh(u8)
 
-fn move_of(slip: Slip) -> Move {
+fn try_slip(edit bench: Bench, slip: Slip) -> Bool {
   match slip {
-    :pot(pick) => :dip(all_tools.pots[pick % 8])
-    :mold(pick) => :pinch(all_tools.molds[pick % 5])
-    :bundle(pick, heart) => :bundle(all_tools.bundles[pick % 5], heart % 6)
+    :pot(pick) => bench.make(:dip(all_tools.pots[pick % 8]))
+    :mold(pick) => bench.make(:pinch(all_tools.molds[pick % 5]))
+    :bundle(pick, heart) => bench.make(:bundle(all_tools.bundles[pick % 5], heart % 6))
+    :rod(place) => bench.take_up(:rod(place % 6))
+    :fresh(pick) => bench.take_up(:fresh(all_tools.pots[pick % 8]))
   }
 }
 
@@ -21,9 +24,11 @@ test "following the hints reaches the target, from any mess" (
 ) {
   level = book.levels[pick % book.levels.size]
   var bench = Bench.for_level(level)
-  for move in level.solution.moves()[..right % level.fewest_moves()] { expect bench.make(move) }
-  for slip in slips { _ = bench.make(move_of(slip)) }
-  for _ in 0..30 {
+  for place in 1..=right % level.solution.newest() { expect add_rod(edit bench, level, place) }
+  for slip in slips { _ = try_slip(edit bench, slip) }
+
+  // Each of 22 rods may take two presses to undo, and each of 14 parts three to make.
+  for _ in 0..if level.tools.takes_up { 86 } else { 30 } {
     bench.buy_hint()
     match bench.hint() else break {
       :make(move) => expect bench.make(move)

@@ -5,14 +5,16 @@ test "the page opens at the first flower that hasn't been matched, in the book o
   expect first(Scores {}) == :pattern(0)
   expect first(having_matched(["Bullseye", "Daisy", "Wildflower 1"])) == :pattern(1)
   expect first(having_matched(names[..15])) == :pattern(15)
+  expect first(having_matched(names[..16] + ["Wildflower 1"])) == :pattern(16)
   expect first(having_matched(names)) == :wild(0)
   expect first(having_matched(names + ["Wildflower 1", "Wildflower 3"])) == :wild(1)
 }
 
 test "the next flower is the next page, and then the next wildflower" {
   scores = having_matched(["Periwinkle", "Wildflower 1", "Wildflower 2"])
-  expect [Job.pattern(0), :pattern(14), :pattern(15), :wild(0)].map(job => job.next(scores))
-    == [:pattern(1), :pattern(15), :wild(2), :wild(2)]
+  expect [Job.pattern(0), :pattern(14), :pattern(15), :pattern(17), :wild(0)].map(
+    job => job.next(scores)
+  ) == [:pattern(1), :pattern(15), :pattern(16), :wild(2), :wild(2)]
 }
 
 test "each job's bench has that job's flower" {

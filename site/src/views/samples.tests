@@ -1,20 +1,20 @@
 import test_tabs { BrowserTab, css, role }
-import ../helpers { glass_at, in_hand, open_flower, open_still, play, rack, status }
+import ../helpers { counts, glass_at, in_hand, open_flower, open_still, play, rack, status }
 
 with test_tabs
 
 const keep = "Set it in the paperweight"
 
-fn open_free_bench() -> BrowserTab {
+fn open_at(flower: Str) -> BrowserTab {
   tab = open_still()
-  open_flower(tab, "Free bench")
+  open_flower(tab, flower)
   tab
 }
 
 test "a heart is made apart, kept without the spares, and still there after Start over" {
   set_time_limit(2m)
   small = "white rod, 6 of these around (yellow rod)"
-  tab = open_free_bench()
+  tab = open_at("Free bench")
   play(tab, ["Start from yellow", "Take up a fresh white rod", "Bundle 6 copies", "Around rod 1"])
   play(tab, ["Take up rod 2", "Bundle 8 copies", "Around rod 3"])
   expect in_hand(tab) == "Your rod: white rod, 8 of these around ({small})"
@@ -35,7 +35,7 @@ test "a heart is made apart, kept without the spares, and still there after Star
 }
 
 test "a plain rod in hand can't be kept, and Start over clears fresh rods too" {
-  tab = open_free_bench()
+  tab = open_at("Free bench")
   play(tab, ["Take up a fresh red rod"])
   expect tab.is_disabled("Start from green")
   play(tab, ["Start over", "Start from green", "Dip in red", "Take up a fresh blue rod"])
@@ -45,7 +45,7 @@ test "a plain rod in hand can't be kept, and Start over clears fresh rods too" {
 }
 
 test "while a bundle waits, every rod but the one in hand is a heart, and none can be taken up" {
-  tab = open_free_bench()
+  tab = open_at("Free bench")
   play(tab, ["Dip in red", "Take up a fresh white rod", "Take up rod 1", "Bundle 6 copies"])
   expect status(tab) == "Pick another rod for the 6 copies to go around."
   expect tab.texts(css("#rack button")) == ["2", "3"] and not tab.is_visible("Take up rod 2")
@@ -56,7 +56,7 @@ test "while a bundle waits, every rod but the one in hand is a heart, and none c
 }
 
 test "rods can be taken up with the keyboard alone, and the focus stays on them" {
-  tab = open_free_bench()
+  tab = open_at("Free bench")
   tab.press_in("Dip in red", "enter")
   tab.press_in("Take up rod 2", "shift+tab")
   tab.press("space")
@@ -64,4 +64,99 @@ test "rods can be taken up with the keyboard alone, and the focus stays on them"
   for key in ["tab", "tab", "enter"] { tab.press(key) }
   expect in_hand(tab) == "Your rod: white rod"
   expect tab.is_focused(role(:button, "Take up a fresh white rod"))
+}
+
+test "Marguerite's petals are made apart from its heart, in any order, and it's kept once" {
+  set_time_limit(2m)
+  tab = open_still()
+  tab.click("Pattern book")
+  expect tab.is_visible("0 of 18 matched · 0 of 54 stars")
+  open_flower(tab, "Marguerite")
+  expect tab.texts(css(".tool")) == ["White", "Yellow", "Red", "Green", "6", "8"]
+  play(tab, ["Dip in red", "Take up a fresh white rod"])
+  expect rack(tab) == (3, "3") and counts(tab) == ["1", "5"]
+  play(tab, ["Bundle 8 copies", "Around rod 2", "Dip in green"])
+  expect tab.is_visible("You made it in 3 moves. It can't be done in fewer.")
+  expect tab.is_visible(role(:img, "3 of 3 stars"))
+  expect tab.count(css("#rack button")) == 0 and tab.is_disabled("Take up a fresh red rod")
+  tab.click("Next flower")
+  expect tab.texts(css("h2")) == ["Columbine"]
+
+  open_flower(tab, "Marguerite")
+  play(tab, ["Take up a fresh white rod", "Take up rod 1", "Dip in green", "Take up rod 1"])
+  play(tab, ["Dip in red", "Take up rod 2", "Bundle 8 copies", "Around rod 4", "Dip in green"])
+  expect tab.is_visible("You made it in 4 moves. It can be done in 3.")
+  expect tab.is_visible(role(:img, "2 of 3 stars"))
+  tab.click("Pattern book")
+  expect tab.is_visible("Best 3 · 5 to beat")
+  tab.click("Paperweight")
+  expect tab.count(css(".tray button")) == 1
+}
+
+test "making Columbine's shared part again costs a move, and taking it up doesn't" {
+  set_time_limit(2m)
+  rest = ["Dip in violet", "Bundle 5 copies", "Around rod 3", "Dip in green"]
+  tab = open_at("Columbine")
+  expect tab.texts(css(".tool")) == ["White", "Violet", "Blue", "Green", "5", "6", "5", "6"]
+  play(tab, ["Dip in white", "Pinch to 5 points", "Take up rod 1", "Dip in white"])
+  expect counts(tab) == ["3", "7"] and rack(tab) == (3, "2")
+  expect status(tab) == "Dipped in white. That's rod 2 again."
+  play(tab, rest)
+  expect counts(tab) == ["6", "7"] and tab.is_visible(role(:img, "2 of 3 stars"))
+  play(tab, ["Make it again", "Dip in white", "Pinch to 5 points", "Take up rod 2"])
+  play(tab, rest)
+  expect counts(tab) == ["5", "7"] and tab.is_visible(role(:img, "3 of 3 stars"))
+}
+
+test "a rack outlasts a reload, and Undo goes back through it newest first" {
+  tab = open_at("Columbine")
+  play(tab, ["Dip in white", "Pinch to 5 points", "Take up rod 2", "Dip in violet"])
+  tab.click("Take up a fresh blue rod")
+  tab.reload()
+  open_flower(tab, "Columbine")
+  expect rack(tab) == (5, "5") and in_hand(tab) == "Your rod: blue rod"
+  for (rods, held, remark) in [
+    (4, "4", ""),
+    (3, "2", " The move still counts."),
+    (3, "3", ""),
+    (2, "2", " The move still counts."),
+  ] {
+    tab.click("Undo")
+    expect rack(tab) == (rods, held) and counts(tab) == ["3", "7"]
+    expect status(tab) == "Back to rod {held}.{remark}"
+  }
+}
+
+test "a hint names each rod to take up, and goes on to the move" {
+  tab = open_at("Marguerite")
+  play(tab, ["Dip in green", "Hint"])
+  expect status(tab) == "Hint: take up rod 1." and counts(tab) == ["2", "5"]
+  expect tab.attribute(css(".hinted"), "aria-label") == "Take up rod 1"
+  tab.click("Take up rod 1")
+  expect status(tab) == "Hint: dip it in red." and counts(tab) == ["2", "5"]
+  play(tab, ["Dip in red", "Hint"])
+  expect status(tab) == "Hint: take up a fresh white rod."
+  expect tab.attribute(css(".hinted"), "aria-label") == "Take up a fresh white rod"
+  tab.click("Take up a fresh white rod")
+  expect status(tab) == "Hint: bundle 8 copies around rod 3." and counts(tab) == ["4", "5"]
+}
+
+test "a hint says to undo only once the missing parts don't fit, and a full rack takes a fresh rod" {
+  set_time_limit(2m)
+  tab = open_at("Marguerite")
+  for _ in 0..5 { play(tab, ["Dip in green", "Dip in white"]) }
+  tab.click("Dip in green")
+  expect status(tab) == "Dipped in green."
+  tab.click("Hint")
+  expect status(tab) == "Hint: take up rod 1."
+  tab.click("Dip in white")
+  expect status(tab) == "Dipped in white. This can't become the target now, so undo or take a hint."
+  tab.click("Hint")
+  expect status(tab) == "Hint: undo back to rod 12, to make room for the missing parts."
+  play(tab, ["Dip in green", "Dip in white"])
+  expect tab.count(css(".tool:enabled")) == 0
+  tab.click("Take up a fresh white rod")
+  expect rack(tab) == (16, "16") and tab.count(css(".tool:enabled")) == 0
+  expect status(tab)
+    == "Took up a fresh white rod, as rod 16. The rack has all its 14 steps, so undo to make room."
 }
