@@ -188,7 +188,7 @@ test "a match that couldn't be saved is saved with the next move, once there's r
   tab.reload()
   expect tab.texts(css("h2")) == ["Periwinkle"] and counts(tab) == ["1", "5"]
   tab.click("Pattern book")
-  expect tab.is_visible("1 of 18 matched · 3 of 54 stars") and tab.is_visible("Best 2 · 4 to beat")
+  expect tab.is_visible("1 of 24 matched · 3 of 72 stars") and tab.is_visible("Best 2 · 4 to beat")
   tab.click("Paperweight")
   expect tab.count(css(".tray button")) == 1 and tab.is_visible("Bullseye")
 }
@@ -249,7 +249,7 @@ test "what couldn't be saved is added to what another tab has saved since, and u
   open_flower(later, "Edelweiss")
   expect counts(later) == ["1", "6"]
   later.click("Pattern book")
-  expect later.is_visible("2 of 18 matched · 6 of 54 stars")
+  expect later.is_visible("2 of 24 matched · 6 of 72 stars")
   later.click("Paperweight")
   expect ["Daisy", "Bullseye", "Circlets", "Green ground"].map(
     name => later.attribute(name, "aria-pressed") else ""

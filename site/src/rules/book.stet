@@ -1,6 +1,6 @@
 // The pattern book: every level, in the order that they teach the craft.
 import ./glass { Color }
-import ./level { Level, Tools, all_tools }
+import ./level { Level, Tools, all_tools, all_tools_taking_up }
 import ./recipe { Origin }
 
 // This runs while the page is built, so a level that breaks a rule stops the build.
@@ -148,5 +148,75 @@ pub const levels: List<Level> = [
     },
     :yellow,
     [:dip(:white), :pinch(5), :branch(1, :dip(:violet)), :bundle(5, 2), :dip(:green)],
+  ),
+  page(
+    "Anemone",
+    "Find the center of the heart, and then of a petal. Each is a rod to start from.",
+    Tools {
+      pots: [:white, :yellow, :red, :violet, :blue, :aqua],
+      molds: [6, 8, 12],
+      bundles: [5, 6, 8],
+      takes_up: true,
+    },
+    :blue,
+    [
+      :dip(:yellow), :pinch(12), :dip(:violet), :fresh(:white), :dip(:red), :bundle(8, 3),
+      :dip(:aqua),
+    ],
+  ),
+  page(
+    "Dahlia",
+    "This heart is a flower too, and it needs two rods of its own.",
+    Tools {
+      pots: [:white, :yellow, :red, :pink, :violet, :blue, :green],
+      molds: [6, 8, 12],
+      bundles: [6, 8, 12],
+      takes_up: true,
+    },
+    :yellow,
+    [
+      :dip(:red), :fresh(:white), :bundle(12, 1), :fresh(:violet), :dip(:pink), :bundle(12, 3),
+      :dip(:blue), :pinch(12), :dip(:green),
+    ],
+  ),
+  page(
+    "Borage",
+    "One star is in both the heart and the petals. How much of the work can they share?",
+    Tools {
+      pots: [:white, :yellow, :pink, :violet, :blue, :aqua],
+      molds: [4, 5, 6],
+      bundles: [5, 6, 8],
+      takes_up: true,
+    },
+    :violet,
+    [
+      :dip(:white), :pinch(5), :dip(:pink), :dip(:yellow), :branch(2, :dip(:blue)), :bundle(5, 4),
+      :dip(:aqua), :dip(:white),
+    ],
+  ),
+  page(
+    "Water lily",
+    "Two rings of petals, which begin alike and end differently.",
+    Tools { pots: Color.all, molds: [4, 6, 8], bundles: [4, 6, 8], takes_up: true },
+    :yellow,
+    [
+      :fresh(:red), :dip(:pink), :bundle(8, 0), :dip(:blue), :branch(2, :dip(:white)),
+      :bundle(8, 4), :dip(:aqua), :pinch(8), :dip(:blue), :dip(:white),
+    ],
+  ),
+  page("Primrose posy", "Two kinds of blossom, with the same eye.", all_tools_taking_up, :red, [
+    :dip(:yellow), :pinch(5), :fresh(:violet), :dip(:pink), :bundle(5, 2), :fresh(:white),
+    :bundle(5, 2), :dip(:blue), :dip(:aqua), :bundle(6, 5), :dip(:green), :dip(:yellow),
+  ]),
+  page(
+    "Bouquet",
+    "Twelve parts, with room for just two spares. Plan it before you light the furnace.",
+    all_tools_taking_up,
+    :green,
+    [
+      :dip(:yellow), :pinch(8), :fresh(:aqua), :dip(:white), :bundle(8, 2), :dip(:violet),
+      :fresh(:pink), :bundle(6, 1), :dip(:red), :pinch(6), :dip(:white), :bundle(6, 6), :dip(:blue),
+      :dip(:pink),
+    ],
   ),
 ]

@@ -12,7 +12,7 @@ test "the page opens at the first flower that hasn't been matched, in the book o
 
 test "the next flower is the next page, and then the next wildflower" {
   scores = having_matched(["Periwinkle", "Wildflower 1", "Wildflower 2"])
-  expect [Job.pattern(0), :pattern(14), :pattern(15), :pattern(17), :wild(0)].map(
+  expect [Job.pattern(0), :pattern(14), :pattern(15), :pattern(23), :wild(0)].map(
     job => job.next(scores)
   ) == [:pattern(1), :pattern(15), :pattern(16), :wild(2), :wild(2)]
 }

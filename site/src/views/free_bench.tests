@@ -31,7 +31,7 @@ test "a rod of one's own is kept once, and can be worked further" {
   play(tab, ["Around rod 1", keep, "Paperweight"])
   expect tab.is_visible("My flower 1") and tab.is_visible("My flower 2")
   tab.click("Pattern book")
-  expect tab.is_visible("0 of 18 matched · 0 of 54 stars")
+  expect tab.is_visible("0 of 24 matched · 0 of 72 stars")
 }
 
 test "the most intricate rod that can be made is still painted" {

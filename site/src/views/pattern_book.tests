@@ -15,9 +15,9 @@ test "the book shows the best attempt at each flower, even after a reload" {
   tab.reload()
   expect tab.texts(css("h2")) == ["Daisy"]
   tab.click("Pattern book")
-  expect tab.is_visible("2 of 18 matched · 5 of 54 stars")
+  expect tab.is_visible("2 of 24 matched · 5 of 72 stars")
   expect scores(tab) == ["Best 3 · 4 to beat", "Best 3 · 5 to beat", "5 to beat"]
-  expect [0, 1, 2, 3].map(stars => tab.count(role(:img, "{stars} of 3 stars"))) == [17, 0, 1, 1]
+  expect [0, 1, 2, 3].map(stars => tab.count(role(:img, "{stars} of 3 stars"))) == [23, 0, 1, 1]
   daisy = "main li:nth-child(3) canvas"
   expect crossings(tab, daisy, 0.64, "yellow") == 8 and glass_at(tab, daisy, 180.0, 0.95) == "green"
 }
@@ -25,8 +25,10 @@ test "the book shows the best attempt at each flower, even after a reload" {
 test "the book gives each flower's count to beat" {
   tab = open_page()
   tab.click("Pattern book")
-  expect tab.texts(css(".pattern small"))[..18]
-    == [4, 5, 5, 6, 6, 8, 7, 7, 8, 8, 10, 11, 11, 12, 12, 14, 5, 7].map(count => "{count} to beat")
+  expect tab.texts(css(".pattern small"))[..24]
+    == [4, 5, 5, 6, 6, 8, 7, 7, 8, 8, 10, 11, 11, 12, 12, 14, 5, 7, 8, 10, 11, 12, 13, 15].map(
+      count => "{count} to beat"
+    )
 }
 
 test "an unfinished rod waits while another flower is tried, and a finished one doesn't" {
@@ -64,7 +66,7 @@ test "scores that can't be read don't stop the game" {
   tab.reload()
   play(tab, ["Dip in white", "Dip in blue"])
   tab.click("Pattern book")
-  expect tab.is_visible("1 of 18 matched · 3 of 54 stars")
+  expect tab.is_visible("1 of 24 matched · 3 of 72 stars")
 }
 
 // Buys a hint and presses what it points to, until the target is matched.
@@ -83,16 +85,16 @@ fn follow_hints(tab: BrowserTab) {
 }
 
 test "wildflowers come after the last pattern, one after another" {
-  set_time_limit(120s)
+  set_time_limit(4m)
   tab = open_page()
   open_flower(tab, "Millefiori")
   follow_hints(tab)
   expect counts(tab) == ["22", "14"]
   tab.click("Next flower")
   expect tab.texts(css("h2")) == ["Marguerite"]
-  open_flower(tab, "Columbine")
+  open_flower(tab, "Bouquet")
   follow_hints(tab)
-  expect counts(tab) == ["10", "7"]
+  expect counts(tab) == ["24", "15"]
   tab.click("Next flower")
   expect tab.texts(css("h2")) == ["Wildflower 1"]
   follow_hints(tab)
@@ -142,7 +144,7 @@ test "a matched wildflower stays in the book, and can be made again for a better
   play(tab, ["Hint", "Dip in pink"])
   play(tab, rest)
   tab.click("Pattern book")
-  expect tab.is_visible("Wildflower 2") and tab.is_visible("0 of 18 matched · 0 of 54 stars")
+  expect tab.is_visible("Wildflower 2") and tab.is_visible("0 of 24 matched · 0 of 72 stars")
   expect matched_wildflowers(tab) == ["Wildflower 1: Best 7 · 8 to beat"]
   expect tab.attribute(css("main section .stars"), "aria-label") == "2 of 3 stars"
 
@@ -180,7 +182,7 @@ test "every matched wildflower is listed once with its own best, and opens, whic
   tab = open_still()
   tab.store(:local, "scores", json.encode(Scores { best }))
   tab.click("Pattern book")
-  expect tab.is_visible("1 of 18 matched · 1 of 54 stars")
+  expect tab.is_visible("1 of 24 matched · 1 of 72 stars")
   expect tab.is_visible("Matched wildflowers") == not numbers.is_empty()
   var listed = matched_wildflowers(tab)
   while tab.is_visible("Next page") and tab.is_enabled("Next page") {

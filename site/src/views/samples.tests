@@ -70,7 +70,7 @@ test "Marguerite's petals are made apart from its heart, in any order, and it's 
   set_time_limit(2m)
   tab = open_still()
   tab.click("Pattern book")
-  expect tab.is_visible("0 of 18 matched · 0 of 54 stars")
+  expect tab.is_visible("0 of 24 matched · 0 of 72 stars")
   open_flower(tab, "Marguerite")
   expect tab.texts(css(".tool")) == ["White", "Yellow", "Red", "Green", "6", "8"]
   play(tab, ["Dip in red", "Take up a fresh white rod"])
