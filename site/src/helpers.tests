@@ -24,7 +24,7 @@ pub fn play(tab: BrowserTab, buttons: [Str]) {
 // The moves spent, and the count to beat.
 pub fn counts(tab: BrowserTab) -> List<Text> { tab.texts(css(".counts dd")) }
 
-pub fn status(tab: BrowserTab) -> Text { tab.texts(css(".rack [role=status]")).join("|") }
+pub fn status(tab: BrowserTab) -> Text { tab.texts(css(".slices > [role=status]")).join("|") }
 
 pub fn in_hand(tab: BrowserTab) -> Text { tab.attribute(css("#in-hand"), "aria-label") else "" }
 

@@ -3,6 +3,7 @@
   grid-template:
     "heading heading counts" auto
     "target  in-hand side" auto
+    "status  status  side" auto
     "rack    rack    side" 1fr
     / 1fr 1fr 330px;
   gap: 10px 28px;
@@ -17,6 +18,8 @@ header { grid-area: heading }
 dt { font-size: 0.8rem; color: var(--muted-foreground) }
 dd { margin: 0; font: 2.3rem/1.15 var(--font-heading); font-variant-numeric: lining-nums }
 .over dd { color: #ff8a7a }
+
+.slices { display: contents }
 
 figure {
   justify-self: center;
@@ -38,7 +41,7 @@ figcaption { margin: 0; text-align: center; font: italic 1.05rem var(--font-head
 .target :global(.zoomable-frame:focus-visible) { outline-offset: 1px }
 
 .rack { grid-area: rack; display: grid; gap: 6px; align-content: start }
-[role="status"] { margin: 0; min-height: 1.5em; color: var(--ember) }
+[role="status"] { grid-area: status; margin: 0 0 -4px; min-height: 1.5em; color: var(--ember) }
 
 aside {
   grid-area: side;
@@ -56,13 +59,28 @@ aside {
 .corrections small { width: 100%; text-align: center; font-size: 0.75rem; color: var(--muted-foreground) }
 
 @media (width < 900px) {
-  .workbench {
-    grid-template: "heading heading" "counts counts" "target in-hand" "rack rack" "side side" / 1fr 1fr;
-    gap: 8px;
-  }
+  .workbench { display: flex; flex-direction: column; gap: 8px }
+  .keep, .counts { align-self: stretch }
+  .slices { display: grid; grid-template: "target in-hand" "status status" / 1fr 1fr; gap: 0 8px }
 
   .counts div { display: flex; gap: 8px; align-items: baseline; justify-content: center }
-  [role="status"] { min-height: 3em; font-size: 0.9rem; align-content: center }
+  [role="status"] { margin: 0; min-height: 3em; font-size: 0.9rem; align-content: center }
   dd { font-size: 1.4rem }
   aside { gap: 10px; padding: 0; border: 0; background: none }
+}
+
+/* A phone that's on its side has no room to hold the slices still. */
+@media (width < 900px) and (height >= 600px) {
+  .slices {
+    position: sticky;
+    top: 0;
+    z-index: 1;
+    margin-inline: -12px;
+    padding-inline: 12px;
+    background: #1f1823;
+    box-shadow: 0 0 6px 2px #1f1823;
+  }
+
+  /* Whatever gets the focus comes out from under the slices. */
+  :is(.rack, aside) :global(:is(ol, button)) { scroll-margin-top: calc(min(50vw, max(250px, 100dvh - 370px)) + 110px) }
 }

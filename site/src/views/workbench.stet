@@ -21,20 +21,12 @@ pub view Workbench() {
   <div class="workbench">
     if workshop.bench.level is some(level) {
       <Heading level={level}/>
-      <Target key={level.name} level={level}/>
     } else {
       <header><FreeHeading/></header>
       <div class="keep"><KeepButton/></div>
-      <figure class="target">
-        <Showcase rods={saved.paperweight_rods} design={saved.design}/>
-      </figure>
     }
-    <figure class="in-hand">
-      <InHand final_turn={workshop.bench.level.map(level => turn_of(level)) else 0.0}/>
-      <figcaption>"Your rod"</figcaption>
-    </figure>
+    <Slices/>
     <div class="rack">
-      <p role="status">{commentary.status()}</p>
       <Samples/>
       if workshop.bench.tools().takes_up { <FreshRods/> }
     </div>
@@ -49,6 +41,24 @@ pub view Workbench() {
         <Corrections/>
       }
     </aside>
+  </div>
+}
+
+// On a phone these stay in view, while the rack and the tools scroll under them.
+view Slices() {
+  <div class="slices">
+    if workshop.bench.level is some(level) {
+      <Target key={level.name} level={level}/>
+    } else {
+      <figure class="target">
+        <Showcase rods={saved.paperweight_rods} design={saved.design}/>
+      </figure>
+    }
+    <figure class="in-hand">
+      <InHand final_turn={workshop.bench.level.map(level => turn_of(level)) else 0.0}/>
+      <figcaption>"Your rod"</figcaption>
+    </figure>
+    <p role="status">{commentary.status()}</p>
   </div>
 }
 
@@ -109,10 +119,7 @@ view Corrections() {
       <Icon name={icons.undo_2}/>
       if workshop.cut is none { "Undo" } else { "Cancel" }
     </button>
-    <button
-      disabled={not workshop.bench.can_start_over()}
-      on.click={workshop.start_over()}
-    >
+    <button disabled={not workshop.bench.can_start_over()} on.click={workshop.start_over()}>
       <Icon name={icons.rotate_ccw}/>
       "Start over"
     </button>
