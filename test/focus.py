@@ -24,6 +24,12 @@ SCENES = {
     "hinted-undo": click('"Dip in blue"', '"Hint"'),
     "result": click('"Dip in white"', '"Dip in blue"'),
     "free-bench": click('"Pattern book"', 'css("strong", text: "Free bench")'),
+    "hinted-rod": click(
+        '"Pattern book"', 'css("strong", text: "Marguerite")', '"Dip in green"', '"Hint"'
+    ),
+    "hinted-fresh-rod": click(
+        '"Pattern book"', 'css("strong", text: "Marguerite")', '"Dip in red"', '"Hint"'
+    ),
     "paperweight": click('"Dip in white"', '"Dip in blue"', '"Paperweight"'),
     "zoomed-once": on_target("+"),
     "zoomed-twice": on_target("+", "+"),

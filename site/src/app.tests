@@ -190,6 +190,6 @@ test "pressing things at random never breaks the page" {
   tab = open_page()
   tab.set_reduced_motion(true)
   tab.reload()
-  open_flower(tab, each("Hydrangea", "Free bench"))
+  open_flower(tab, each("Hydrangea", "Dahlia", "Free bench"))
   tab.run_random_steps(40)
 }

@@ -1,7 +1,8 @@
 import json
 import random
 import test_tabs { BrowserTab, css, open_blank_tab }
-import ./helpers { counts, in_hand, open_flower, open_still, play, status }
+import ./helpers { counts, in_hand, open_flower, open_still, play, rack, status }
+import ./rules/book
 
 with test_tabs
 
@@ -43,8 +44,8 @@ fn kind_of(label: Str) -> Text {
 }
 
 test "whatever was pressed last, a reload leaves the work as it was" {
-  set_time_limit(4m)
-  flower = each("Poinsettia", "Free bench")
+  set_time_limit(8m)
+  flower = each("Poinsettia", "Columbine", "Free bench")
   tab = open_still()
   open_flower(tab, flower)
   var chance = random.new(2), pressed = Set<Text>()
@@ -265,4 +266,55 @@ test "text that can't be read is still set aside by a save that comes late" {
   tab.click("Make it again")
   expect tab.stored(:local, "scores") == `{"best":{"Bullseye":2}}`
   expect tab.stored(:local, "scores.unread") == "[oops"
+}
+
+// These are as the page wrote them before there was any taking up.
+const earlier_tray = `{"canes":[`
+  + `{"name":"Bullseye","core":"red","moves":[{"dip":"white"},{"dip":"blue"}],"is_set":true},`
+  + `{"name":"Daisy","core":"yellow","moves":[{"dip":"white"},{"bundle":[8,0]},{"dip":"green"}],`
+  + `"is_set":false}]}`
+
+const earlier_shelf = `{"flowers":{"Millefiori":{"core":"yellow",`
+  + `"moves":[{"dip":"red"},{"bundle":[8,0]}],"spent":4,"has_hint":true}},`
+  + `"free":{"core":"green","moves":[],"spent":0,"has_hint":false,`
+  + `"cleared":{"core":"blue","moves":[{"pinch":5}]}}}`
+
+test "saves from before taking up open at Marguerite, with everything as it was" {
+  set_time_limit(4m)
+  names = book.levels[..16].map(level => level.name) + ["Wildflower 1"]
+  earlier_scores = json.encode(Scores { best: Map.of(names, name => (name, 20)) })
+  tab = open_still()
+  for (key, text) in [
+    ("scores", earlier_scores),
+    ("tray", earlier_tray),
+    ("shelf", earlier_shelf),
+  ] {
+    tab.store(:local, key, text)
+  }
+
+  tab.reload()
+  expect tab.texts(css("h2")) == ["Marguerite"] and tab.is_visible("Take up rod 1")
+  tab.click("Pattern book")
+  expect tab.is_visible("16 of 24 matched · 16 of 72 stars")
+  open_flower(tab, "Millefiori")
+  expect in_hand(tab) == "Your rod: yellow rod, coated red, 8 of these around (yellow rod)"
+  expect counts(tab) == ["4", "14"] and rack(tab) == (3, "3")
+  expect status(tab) == "Hint: undo back to rod 2, the last one that was right."
+  expect not tab.screen().contains("Take up")
+  open_flower(tab, "Wildflower 2")
+  expect not tab.screen().contains("Take up")
+
+  open_flower(tab, "Free bench")
+  tab.click("Undo")
+  expect in_hand(tab) == "Your rod: blue rod, pinched to 5 points"
+
+  // Bullseye's rod is already in the paperweight, and Daisy's was taken out.
+  play(tab, ["Start over", "Start from yellow", "Take up a fresh red rod"])
+  play(tab, ["Dip in white", "Dip in blue"])
+  expect tab.is_disabled("It's with your finished rods")
+  expect tab.stored(:local, "tray") == earlier_tray
+  play(tab, ["Take up rod 1", "Dip in white", "Bundle 8 copies", "Around rod 1", "Dip in green"])
+  play(tab, ["Set it in the paperweight", "Paperweight"])
+  expect tab.count(css(".tray button")) == 2 and tab.is_visible("It holds slices of 2 rods.")
+  expect tab.stored(:local, "scores") == earlier_scores
 }
