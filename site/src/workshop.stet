@@ -26,6 +26,7 @@ pub var remark = ""
 
 // A waiting bundle can always be finished, and only tries on a heart that it could have.
 tested claim if @cut is some(petals) { @bench.can_bundle(petals) }
+
 tested claim if @tried_heart is some(heart) {
   @cut is some(petals) and @bench.allows(:bundle(petals, heart))
 }

@@ -2,7 +2,9 @@
 import json { Json }
 import ./glass { Color }
 import ./hint { Hint, hint_for }
-import ./level { Grade, Level, Tools, all_tools_taking_up, stars_earned }
+import ./level {
+  Grade, Level, Tools, all_tools_taking_up, stars_earned, the_target_takes_every_step,
+}
 import ./rack { Move, Pick, Rack, a_rod_has_one_history }
 import ./recipe { Origin, Recipe }
 import ./rod { Count, Rod }
@@ -126,7 +128,9 @@ pub fn Bench.grade(self) -> Grade? {
   }
 
   level = try @level
-  if @is_matched() { level.grade(@spent) } else { none }
+  if not @is_matched() { return none }
+  proof the_target_takes_every_step(level, @rack)
+  level.grade(@spent)
 }
 
 // A matched rod is finished, so that a stray press can't spoil it or its count.
@@ -324,6 +328,10 @@ pub spec fn steps_needed(rods: [Rod], level: Level) -> Int {
 // Nobody can match a target in fewer moves than the page calls the fewest.
 pub proof fn no_match_takes_fewer_moves(bench: Bench) {
   claim if bench.level is some(level) and bench.is_matched() { bench.spent >= level.fewest_moves() }
+
+  if bench.level is some(level) and bench.is_matched() {
+    the_target_takes_every_step(level, bench.rack)
+  }
 }
 
 // A right answer is never refused.

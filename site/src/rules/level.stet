@@ -1,6 +1,6 @@
 // A level is a target, and the tools to make it with.
 import ./glass { Color }
-import ./rack { Move, Rack }
+import ./rack { Move, Rack, a_rack_holds_every_part }
 import ./rod { Count, Rod, is_in }
 
 must only panic explicitly
@@ -108,32 +108,66 @@ pub spec fn stars_earned(level: Level, moves: Int) -> Int {
     + (if moves <= level.solution.steps() { 1 } else { 0 })
 }
 
+// The fewest moves is the number of different worked rods in the target's record.
+pub proof fn the_fewest_moves_are_the_parts(level: Level, parts: [Rod]) {
+  require parts.all_distinct(part => part)
+  require every rod: Rod {
+    parts.has(rod) == (rod is not :plain(_) and is_in(rod, level.target()))
+  }
+
+  claim level.fewest_moves() == parts.size
+
+  worked = level.solution.rods.filter(rod => rod.is_worked())
+  prove every part in parts { worked.has(part) } by {
+    a_rack_holds_every_part(level.solution, part, level.target())
+  }
+
+  pigeonhole(parts, part => part, worked)
+  pigeonhole(worked, part => part, parts)
+}
+
+// However the target was made, each of its parts took a step.
+pub proof fn the_target_takes_every_step(level: Level, rack: Rack) {
+  require rack.rods.has(level.target())
+  claim rack.steps() >= level.fewest_moves()
+
+  parts = level.solution.rods.filter(rod => rod.is_worked())
+  worked = rack.rods.filter(rod => rod.is_worked())
+  prove every part in parts { worked.has(part) } by {
+    a_rack_holds_every_part(rack, part, level.target())
+  }
+
+  pigeonhole(parts, part => part, worked)
+}
+
 // Nobody loses a star by taking fewer moves.
 pub proof fn fewer_moves_never_earn_less(level: Level, fewer: Int, more: Int) {
   claim if fewer <= more { level.grade(fewer).stars >= level.grade(more).stars }
 }
 
-// This reads the finished rod and not its moves, so it doesn't depend on `Tools.offer` being right.
-spec fn needs_only(rod: Rod, tools: Tools) -> Bool {
+// This reads the finished rod and not its moves, so it doesn't depend on `Tools.can_fill` being
+// right.
+spec fn needs_only(rod: Rod, tools: Tools, core: Color) -> Bool {
   match rod {
-    :plain(_) => true
-    :coated(inner, color) => tools.pots.has(color) and needs_only(inner, tools)
-    :pinched(inner, points) => tools.molds.has(points) and needs_only(inner, tools)
-    :bundled(petal, petals, heart) =>
-      tools.bundles.has(petals) and needs_only(petal, tools) and needs_only(heart, tools)
+    :plain(color) => color == core or (tools.takes_up and tools.pots.has(color))
+    :coated(inner, color) => tools.pots.has(color) and needs_only(inner, tools, core)
+    :pinched(inner, points) => tools.molds.has(points) and needs_only(inner, tools, core)
+    :bundled(petal, petals, heart) => tools.bundles.has(petals)
+      and needs_only(petal, tools, core)
+      and needs_only(heart, tools, core)
   }
 }
 
-// No target shows a coat, a star or a bundle that its level has no tool for.
+// No target shows a core, a coat, a star or a bundle that its level has no tool for.
 pub proof fn no_target_needs_a_missing_tool(level: Level) {
-  claim needs_only(level.target(), level.tools)
+  claim needs_only(level.target(), level.tools, level.solution.core)
 
   no_sample_needs_a_missing_tool(level, level.target())
 }
 
 proof fn no_sample_needs_a_missing_tool(level: Level, rod: Rod) {
   require level.solution.rods.has(rod)
-  claim needs_only(rod, level.tools)
+  claim needs_only(rod, level.tools, level.solution.core)
 
   match rod {
     :plain(_) => {}

@@ -144,7 +144,10 @@ test "a flower's parts can be made in any order, for three stars" (seed: u32) {
   var bench = Bench.for_level(level)
   while not bench.is_matched() {
     rod = pick(edit chance, level.solution.rods)
-    if not bench.rack.rods.has(rod) { _ = add(edit bench, rod) }
+    if bench.rack.rods.has(rod) { continue }
+    if rod is :plain(color) { expect bench.take_up(:fresh(color)) }
+    source = bench.rack.rods.find(rod.source() else continue) else continue
+    expect bench.take_up(:rod(source)) and bench.make(bench.rack.move_for(rod) else continue)
   }
 
   expect bench.grade()?.stars == some(3) and play_the_solution(level).spent == bench.spent

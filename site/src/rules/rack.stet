@@ -2,7 +2,7 @@
 // and any other can be the heart of a bundle.
 import json { Json }
 import ./glass { Color }
-import ./rod { Count, Rod, is_in }
+import ./rod { Count, Rod, a_part_brings_its_parts, is_in }
 
 must only panic explicitly
 
@@ -22,6 +22,8 @@ pub type Rack { pub readonly core: Color, pub readonly rods: List<Rod>, pub read
   claim @rods.count(rod => rod.is_worked()) <= most_steps
   // No rod is there twice.
   claim @rods.all_distinct(rod => rod)
+  // So there's at most one plain rod in each of the eight colors.
+  claim @rods.size <= most_steps + 8
   claim every place, rod in @rods { is_made_from(@rods[..place], rod) }
 
 // A worked rod is one move away from these. No layer lies on another of its own color, and no rod
@@ -115,6 +117,7 @@ fn Rack.hold(edit self, take rod: Rod) {
 
   @held = @rods.find(rod) else @rods.size
   if @held == @rods.size { @rods.push(rod) }
+  proof few_rods_are_plain(@rods)
 }
 
 // Undo takes up the newest rod. If that's in hand, it removes it, and takes up the one that it was
@@ -145,7 +148,26 @@ pub fn Rack.without_spares(self) -> Rack {
   claim result.in_hand() == @in_hand() and result.held == result.newest()
   claim every rod in result.rods { is_in(rod, @in_hand()) }
 
-  rods = @rods[..@held + 1].filter(rod => @in_hand().contains(rod))
+  whole = @in_hand()
+  var rods = List<Rod>()
+  for place, rod in @rods {
+    invariant rods.size <= place <= @held
+    invariant rods.all_distinct(kept => kept)
+    invariant rods.count(kept => kept.is_worked()) <= @rods[..place].count(kept => kept.is_worked())
+    invariant every at, kept in rods { is_made_from(rods[..at], kept) }
+    invariant every kept in rods { @rods[..place].has(kept) and is_in(kept, whole) }
+    invariant every earlier in @rods[..place] { rods.has(earlier) or not is_in(earlier, whole) }
+
+    if not whole.contains(rod) { continue }
+    prove is_made_from(rods, rod) by {
+      if rod.source() is some(source) { a_part_brings_its_parts(source, rod, whole) }
+      if rod is :bundled(_, _, heart) { a_part_brings_its_parts(heart, rod, whole) }
+    }
+
+    rods.push(rod)
+    if place == @held { break }
+  }
+
   :plain(core) = rods[0] else panic("nothing went into the first of them")
   Rack { core, rods, held: rods.size - 1 }
 }
@@ -168,6 +190,31 @@ pub fn Rack.moves(self) -> List<Move> { @rods.filter_map(rod => @move_for(rod)) 
 pub fn Rack.is_straight(self) -> Bool {
   @held == @newest()
     and every place in 1..@rods.size { @rods[place].source() == some(@rods[place - 1]) }
+}
+
+proof fn few_rods_are_plain(rods: [Rod]) {
+  require rods.all_distinct(rod => rod)
+  claim rods.size <= rods.count(rod => rod.is_worked()) + 8
+
+  plain = rods.filter(rod => not rod.is_worked())
+  pigeonhole_in_range(plain, rod => if rod is :plain(color) { Int(color) } else { 0 }, 0, 8)
+}
+
+// All that went into a rod on the rack is on the rack too.
+pub proof fn a_rack_holds_every_part(rack: Rack, part: Rod, whole: Rod) {
+  require rack.rods.has(whole) and is_in(part, whole)
+  claim rack.rods.has(part)
+
+  match whole {
+    :plain(_) => {}
+    :coated(inner, _) | :pinched(inner, _) => if is_in(part, inner) {
+      a_rack_holds_every_part(rack, part, inner)
+    }
+    :bundled(petal, _, heart) => {
+      if is_in(part, petal) { a_rack_holds_every_part(rack, part, petal) }
+      if is_in(part, heart) { a_rack_holds_every_part(rack, part, heart) }
+    }
+  }
 }
 
 // On straight racks, equal rods took the same number of steps, and went through the same rods.

@@ -2,7 +2,7 @@
 import json { Json }
 import ./glass { Color }
 import ./rack { Move, Rack }
-import ./rod { Count }
+import ./rod { Count, Rod }
 
 must only panic explicitly
 
@@ -22,15 +22,44 @@ pub Recipe is Json
 pub fn of(rack: Rack) -> Recipe {
   claim result.rack() == some(rack)
 
-  Recipe {
-    core: rack.core,
-    moves: List.filled_by(rack.newest(), step => origin_of(rack, step + 1)),
-    held: if rack.held == rack.newest() { none } else { rack.held },
+  moves = List.filled_by(rack.newest(), step => origin_of(rack, step + 1))
+  prove describe(moves, rack)
+  Recipe { core: rack.core, moves, held: if rack.held == rack.newest() { none } else { rack.held } }
+}
+
+spec fn describe(origins: [Origin], rack: Rack) -> Bool {
+  origins.size == rack.newest() and every step, origin in origins { tells(origin, rack.rods, step) }
+}
+
+// Whether this is the origin of the rod that comes after the one at `step`.
+spec fn tells(origin: Origin, rods: [Rod], step: Int) -> Bool {
+  0 <= step < rods.size - 1 and match origin {
+    :dip(color) => makes(:dip(color), rods, step, step)
+    :pinch(points) => makes(:pinch(points), rods, step, step)
+    :bundle(petals, heart) => makes(:bundle(petals, heart), rods, step, step)
+    :branch(source, move) => makes(move, rods, source, step)
+    :fresh(color) => rods[step + 1] == :plain(color)
   }
+}
+
+spec fn makes(move: Move, rods: [Rod], source: Int, step: Int) -> Bool {
+  0 <= source <= step < rods.size - 1 and match (move, rods[step + 1]) {
+    (:dip(color), :coated(inner, coat)) => inner == rods[source] and coat == color
+    (:pinch(points), :pinched(inner, made)) => inner == rods[source] and made == points
+    (:bundle(petals, place), :bundled(petal, made, heart)) =>
+      petal == rods[source] and made == petals and place <= step and heart == rods[place]
+    else => false
+  }
+}
+
+// Whether the one rack is the start of the other, with its newest rod in hand.
+spec fn begins(rack: Rack, made: Rack, step: Int) -> Bool {
+  0 <= step < made.rods.size and rack.held == step and rack.rods == made.rods[..step + 1]
 }
 
 fn origin_of(rack: Rack, place: Size) -> Origin {
   require 0 < place < rack.rods.size
+  claim tells(result, rack.rods, place - 1)
 
   rod = rack.rods[place]
   if rod is :plain(color) { return :fresh(color) }
@@ -57,8 +86,19 @@ pub fn Recipe.rack(self) -> Rack? {
 
 // Returns none if one of the moves can't be made.
 pub fn replay(core: Color, origins: [Origin]) -> Rack? {
+  // A rack's own moves are never refused, and always make that rack again.
+  claim every made: Rack {
+    if made.core == core and describe(origins, made) {
+      result is some(rack) and begins(rack, made, origins.size)
+    }
+  }
+
   var rack = Rack(core)
-  for origin in origins {
+  for step, origin in origins {
+    invariant every made: Rack {
+      if made.core == core and describe(origins, made) { begins(rack, made, step) }
+    }
+
     if not follow(edit rack, origin) { return none }
   }
 
@@ -66,6 +106,12 @@ pub fn replay(core: Color, origins: [Origin]) -> Rack? {
 }
 
 fn follow(edit rack: Rack, origin: Origin) -> Bool {
+  claim every made: Rack {
+    if begins(old rack, made, old rack.held) and tells(origin, made.rods, old rack.held) {
+      result and begins(rack, made, old rack.held + 1)
+    }
+  }
+
   move: Move = match origin {
     :dip(color) => :dip(color)
     :pinch(points) => :pinch(points)

@@ -30,6 +30,23 @@ pub spec fn is_in(part: Rod, whole: Rod) -> Bool {
   }
 }
 
+// Whatever is in a part of a rod is in that rod too.
+pub proof fn a_part_brings_its_parts(small: Rod, part: Rod, whole: Rod) {
+  require is_in(small, part) and is_in(part, whole)
+  claim is_in(small, whole)
+
+  match whole {
+    :plain(_) => {}
+    :coated(inner, _) | :pinched(inner, _) => if is_in(part, inner) {
+      a_part_brings_its_parts(small, part, inner)
+    }
+    :bundled(petal, _, heart) => {
+      if is_in(part, petal) { a_part_brings_its_parts(small, part, petal) }
+      if is_in(part, heart) { a_part_brings_its_parts(small, part, heart) }
+    }
+  }
+}
+
 pub fn Rod.contains(self, part: Rod) -> Bool {
   claim result == is_in(part, self)
 

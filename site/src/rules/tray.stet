@@ -3,7 +3,7 @@ import json { Json }
 import ./glass { Color }
 import ./rack { Rack }
 import ./recipe { Origin }
-import ./rod { Rod }
+import ./rod { Rod, is_in }
 
 must only panic explicitly
 
@@ -53,6 +53,12 @@ pub fn Tray.keep(edit self, name: Str, rack: Rack) {
   claim @canes[..old @canes.size] == old @canes
   claim every added in @canes[old @canes.size..] {
     added.rod() == some(rack.in_hand()) and added.name == name and added.is_set
+  }
+
+  // No spare is kept with it.
+  claim every added in @canes[old @canes.size..] {
+    recipe.replay(added.core, added.moves) is some(kept)
+      and every rod in kept.rods { is_in(rod, rack.in_hand()) }
   }
 
   // The same rod, however it was made, is in the tray once.
@@ -136,11 +142,7 @@ pub fn Tray.set_rods(self) -> List<Rod> {
       result.get(@canes[place + 1..].count(is_shown)) == cane.rod()
     }
   } by {
-    (older, newer) = (@canes[..place], @canes[place + 1..])
-    prove identical(@canes[..], older + [cane] + newer)
-    newer_rods_come_first(older + [cane], newer)
-    newer_rods_come_first(older, [cane])
-    each_shown_cane_gives_one_rod(newer)
+    if is_shown(cane) { each_shown_cane_has_its_position(@canes, place) }
   }
 
   @canes.reversed().filter(cane => cane.is_set).filter_map(cane => cane.rod())
@@ -151,6 +153,19 @@ pub spec fn is_shown(cane: Cane) -> Bool { cane.is_set and cane.rod() is not non
 // This only names a step of the proof. No claim of `set_rods` rests on what it says.
 spec fn rods_of(canes: [Cane]) -> [Rod] {
   canes.reversed().filter(cane => cane.is_set).filter_map(cane => cane.rod())
+}
+
+proof fn each_shown_cane_has_its_position(canes: [Cane], place: Int) {
+  require 0 <= place < canes.size and is_shown(canes[place])
+  claim rods_of(canes).get(canes[place + 1..].count(is_shown)) == canes[place].rod()
+
+  (older, cane, newer) = (canes[..place], canes[place], canes[place + 1..])
+  prove identical(canes, older + [cane] + newer)
+  newer_rods_come_first(older + [cane], newer)
+  newer_rods_come_first(older, [cane])
+  each_shown_cane_gives_one_rod(newer)
+  prove rods_of([cane]).size == 1 and rods_of([cane]).get(0) == cane.rod()
+  prove identical(rods_of(canes), rods_of(newer) + (rods_of([cane]) + rods_of(older)))
 }
 
 proof fn newer_rods_come_first(older: [Cane], newer: [Cane]) {
