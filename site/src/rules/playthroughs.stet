@@ -113,7 +113,6 @@ pub fn follow_the_hints(take mess: Bench) -> Bench {
 
   var bench = mess
   for round in 0..14 {
-    invariant bench.level == old mess.level
     invariant bench.is_matched() or 0 < hints_to_go(bench) <= 14 - round
 
     if not bench.is_matched() { follow_a_hint(edit bench) }

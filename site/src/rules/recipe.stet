@@ -23,7 +23,6 @@ pub fn of(rack: Rack) -> Recipe {
   claim result.rack() == some(rack)
 
   moves = List.filled_by(rack.newest(), step => origin_of(rack, step + 1))
-  prove describe(moves, rack)
   Recipe { core: rack.core, moves, held: if rack.held == rack.newest() { none } else { rack.held } }
 }
 

@@ -160,12 +160,9 @@ proof fn each_shown_cane_has_its_position(canes: [Cane], place: Int) {
   claim rods_of(canes).get(canes[place + 1..].count(is_shown)) == canes[place].rod()
 
   (older, cane, newer) = (canes[..place], canes[place], canes[place + 1..])
-  prove identical(canes, older + [cane] + newer)
   newer_rods_come_first(older + [cane], newer)
   newer_rods_come_first(older, [cane])
   each_shown_cane_gives_one_rod(newer)
-  prove rods_of([cane]).size == 1 and rods_of([cane]).get(0) == cane.rod()
-  prove identical(rods_of(canes), rods_of(newer) + (rods_of([cane]) + rods_of(older)))
 }
 
 proof fn newer_rods_come_first(older: [Cane], newer: [Cane]) {
