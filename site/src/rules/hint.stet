@@ -43,6 +43,7 @@ pub fn hint_for(rack: Rack, level: Level) -> Hint {
       and every rod in rack.rods[kept..] { not level.solution.rods.has(rod) }
   }
 
+  // The first rod alone can always reach the target.
   prove can_reach(rack.rods[..1], level)
   var place = rack.newest()
   while not can_reach(rack.rods[..place + 1], level) {

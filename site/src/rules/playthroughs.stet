@@ -4,7 +4,7 @@ import ./bench { Bench }
 import ./glass { Color }
 import ./hint { can_reach, next_part }
 import ./level { Level }
-import ./rack { Rack, is_made_from }
+import ./rack { Pick, Rack, is_made_from }
 import ./rod { Rod, is_in }
 import ./shelf { Shelf }
 
@@ -27,7 +27,7 @@ pub fn play_the_solution(level: Level) -> Bench {
     } else {
       prove bench.rack.steps() < level.solution.steps()
       take_up_source(edit bench, rod)
-      make_part(edit bench, rod)
+      add_part(edit bench, rod)
     }
   }
 
@@ -53,7 +53,7 @@ fn take_up_source(edit bench: Bench, part: Rod) {
   _ = bench.take_up(:rod(bench.rack.place_of(part.source() else return)))
 }
 
-fn make_part(edit bench: Bench, part: Rod) {
+fn add_part(edit bench: Bench, part: Rod) {
   proved require part.source() == some(bench.rack.in_hand()) and not bench.is_matched()
   proved require is_made_from(bench.rack.rods, part) and not bench.rack.rods.has(part)
   proved require bench.tools().can_finish(part) and bench.spent < 14
@@ -90,15 +90,21 @@ proof fn parts_come_first(rack: Rack, whole: Rod, part: Rod) {
   }
 }
 
-// No design is lost to Start over at the free bench, even if the player tries other cores, and
-// leaves before pressing Undo.
-pub fn start_over_by_mistake(design: Bench, cores: [Color], edit shelf: Shelf) -> Bench? {
+// No design is lost to Start over at the free bench, even if the player tries other cores, takes up
+// fresh rods, and leaves before pressing Undo.
+pub fn start_over_by_mistake(
+  design: Bench,
+  cores: [Color],
+  picks: [Pick],
+  edit shelf: Shelf,
+) -> Bench? {
   require design.level is none and design.rack.steps() > 0
   claim result is some(bench) and bench.rack == design.rack
 
   var bench = design
   bench.start_over()
   for core in cores { bench.choose_core(core) }
+  for pick in picks { _ = bench.take_up(pick) }
   shelf.put(bench)
   bench = try shelf.bench_for(none)
   bench.undo()
@@ -161,6 +167,7 @@ fn take_up_for_the_hint(edit bench: Bench) {
   take_up_one(edit bench)
 }
 
+// Taking up leaves the hint's part as it was, and brings its move one press nearer.
 fn take_up_one(edit bench: Bench) {
   proved require bench.hint() is not none and is_on_course(bench)
   claim bench.level == old bench.level
@@ -180,6 +187,7 @@ fn take_up_one(edit bench: Bench) {
   }
 }
 
+// The move makes one missing part, so the rest still fit.
 fn make_the_part(edit bench: Bench) {
   proved require bench.hint() is some(:make(_)) and is_on_course(bench)
   claim bench.level == old bench.level and bench.spent == old bench.spent + 1

@@ -4,7 +4,7 @@ import json
 import random { Rng }
 import ./book
 import ./hint { Hint }
-import ./rack { Move, Pick }
+import ./rack { Move }
 import ./tray { Tray }
 
 // `source` is empty for a plain rod.

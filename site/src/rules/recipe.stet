@@ -92,6 +92,9 @@ pub fn replay(core: Color, origins: [Origin]) -> Rack? {
     }
   }
 
+  // No rod is made up.
+  claim if result is some(rack) { rack.core == core and rack.newest() <= origins.size }
+
   var rack = Rack(core)
   for step, origin in origins {
     invariant every made: Rack {
@@ -110,6 +113,8 @@ fn follow(edit rack: Rack, origin: Origin) -> Bool {
       result and begins(rack, made, old rack.held + 1)
     }
   }
+
+  claim rack.core == old rack.core and rack.rods.size <= old rack.rods.size + 1
 
   move: Move = match origin {
     :dip(color) => :dip(color)
