@@ -75,6 +75,32 @@ pub fn Rod.outermost_color(self) -> Color {
   }
 }
 
+// Whether any core or coat in the record is of this color.
+pub spec fn has_color(rod: Rod, color: Color) -> Bool {
+  match rod {
+    :plain(core) => core == color
+    :coated(inner, coat) => coat == color or has_color(inner, color)
+    :pinched(inner, _) => has_color(inner, color)
+    :bundled(petal, _, heart) => has_color(petal, color) or has_color(heart, color)
+  }
+}
+
+// Each of the rod's colors once, from the inside out.
+pub fn Rod.colors(self) -> List<Color> {
+  claim every color: Color { result.has(color) == has_color(self, color) }
+
+  match self {
+    :plain(color) => [color]
+    :coated(inner, color) => joined(inner.colors(), [color])
+    :pinched(inner, _) => inner.colors()
+    :bundled(petal, _, heart) => joined(petal.colors(), heart.colors())
+  }
+}
+
+fn joined(colors: [Color], more: [Color]) -> List<Color> {
+  colors + more.filter(color => not colors.has(color))
+}
+
 // Whether a coat of this color would touch glass of the same color anywhere.
 pub fn Rod.shows_outside(self, color: Color) -> Bool {
   match self {

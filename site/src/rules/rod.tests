@@ -22,3 +22,8 @@ test "a bundle shows the outside of both its petals and its heart" {
   flower = Rod.bundled(:pinched(yellow.dipped(:blue).dipped(:red), 5), 6, yellow)
   expect Color.all.filter(color => flower.shows_outside(color)) == [:yellow, :red]
 }
+
+test "a rod's colors are each named once, from the inside out, with those of its heart" {
+  flower = Rod.bundled(:pinched(yellow.dipped(:red), 5), 6, Rod.plain(:blue).dipped(:yellow))
+  expect flower.dipped(:white).dipped(:red).colors() == [:yellow, :red, :blue, :white]
+}
