@@ -31,11 +31,12 @@ pub fn Tools.offer(self, move: Move) -> Bool {
 }
 
 // Whether there's a tool for the last thing that was done to the rod, or a pot for a plain one.
+// No tool bundles a rod around itself.
 pub fn Tools.can_finish(self, rod: Rod) -> Bool {
   match rod {
     :plain(color) | :coated(_, color) => @pots.has(color)
     :pinched(_, points) => @molds.has(points)
-    :bundled(_, petals, _) => @bundles.has(petals)
+    :bundled(petal, petals, heart) => @bundles.has(petals) and petal != heart
   }
 }
 

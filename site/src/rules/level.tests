@@ -12,6 +12,12 @@ test "a level is refused unless it offers every tool that its target needs" {
   expect level_of(Tools { pots: [:red], molds: [5], bundles: [5] }, moves) is none
 }
 
+test "a target can't have a rod that's its own heart" {
+  expect level_of(all_tools, [:bundle(6, 0)]) is none
+  expect level_of(all_tools, [:dip(:red), :bundle(6, 1)]) is none
+  expect level_of(all_tools, [:dip(:red), :bundle(6, 0)]) is not none
+}
+
 test "a target can't be the plain rod" { expect level_of(all_tools, [:dip(:yellow)]) is none }
 
 test "equaling the count isn't beating it" {

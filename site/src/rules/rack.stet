@@ -2,6 +2,7 @@
 // and any other can be the heart of a bundle.
 import json { Json }
 import ./glass { Color }
+import ./recoloring { Recoloring }
 import ./rod { Count, Rod, a_part_brings_its_parts, is_in }
 
 must only panic explicitly
@@ -26,14 +27,13 @@ pub type Rack { pub readonly core: Color, pub readonly rods: List<Rod>, pub read
   claim @rods.size <= most_steps + 8
   claim every place, rod in @rods { is_made_from(@rods[..place], rod) }
 
-// A worked rod is one move away from these. No layer lies on another of its own color, and no rod
-// is its own heart.
+// A worked rod is one move away from these. No layer lies on another of its own color.
 pub spec fn is_made_from(rods: [Rod], rod: Rod) -> Bool {
   match rod {
     :plain(_) => true
     :coated(inner, color) => rods.has(inner) and not inner.is_wrapped_in(color)
     :pinched(inner, _) => rods.has(inner)
-    :bundled(petal, _, heart) => rods.has(petal) and rods.has(heart) and petal != heart
+    :bundled(petal, _, heart) => rods.has(petal) and rods.has(heart)
   }
 }
 
@@ -58,7 +58,14 @@ pub fn Rack.allows(self, move: Move) -> Bool {
     == (@rods.count(rod => rod is not :plain(_)) < 14
       and if move is :bundle(_, heart) { @rods.get(heart) is some(rod) and rod != @in_hand() })
 
-  if move is :bundle(_, heart) and (heart >= @rods.size or heart == @held) { return false }
+  if move is :bundle(_, heart) and heart == @held { return false }
+  @can_make(move)
+}
+
+// This takes one move more than a player is allowed: a bundle around the rod in hand itself. A copy
+// in another color has one, if the old color was all that told a petal from its heart.
+pub fn Rack.can_make(self, move: Move) -> Bool {
+  if move is :bundle(_, heart) and heart >= @rods.size { return false }
   @steps() < most_steps
 }
 
@@ -87,7 +94,7 @@ pub spec fn Rack.grew_from(self, earlier: Rack) -> Bool {
 
 // A dip in the color that's already outside melts into that layer, and adds nothing to the rack.
 pub fn Rack.make(edit self, move: Move) {
-  require @allows(move)
+  require @can_make(move)
   claim (old self).would_make(move, @in_hand()) and @grew_from(old self)
 
   @hold(match move {
@@ -112,7 +119,8 @@ pub fn Rack.take_up(edit self, pick: Pick) {
 }
 
 fn Rack.hold(edit self, take rod: Rod) {
-  proved require is_made_from(@rods, rod) and (@steps() < most_steps or not rod.is_worked())
+  proved require is_made_from(@rods, rod)
+  proved require @steps() < most_steps or not rod.is_worked() or @rods.has(rod)
   claim @in_hand() == old rod and @grew_from(old self)
 
   @held = @rods.find(rod) else @rods.size
@@ -170,6 +178,16 @@ pub fn Rack.without_spares(self) -> Rack {
 
   :plain(core) = rods[0] else panic("nothing went into the first of them")
   Rack { core, rods, held: rods.size - 1 }
+}
+
+// The rack with a copy of each rod in its place. Rods that become the same are there once.
+pub fn Rack.recolored(self, change: Recoloring) -> Rack {
+  claim result.in_hand() == change.rod(@in_hand())
+
+  var copies = Rack(change.color(@core))
+  for rod in @rods { copies.hold(change.rod(rod)) }
+  copies.hold(change.rod(@in_hand()))
+  copies
 }
 
 // The move that makes a rod from its source. That's none for a plain rod, or if its heart isn't

@@ -20,9 +20,9 @@ test "the order of the moves matters" {
 }
 
 test "a bundle's heart has to be another rod than the one in hand" {
-  expect recipe.replay(:yellow, [:bundle(6, 0)]) is none
-  expect recipe.replay(:yellow, [:dip(:red), :bundle(6, 1)]) is none
-  expect recipe.replay(:yellow, [:dip(:red), :bundle(6, 0)]) is not none
+  expect not rack_of([]).allows(:bundle(6, 0))
+  expect not rack_of([:dip(:red)]).allows(:bundle(6, 1))
+  expect rack_of([:dip(:red)]).allows(:bundle(6, 0))
 }
 
 test "a rod can be worked 14 times and no more" {

@@ -131,7 +131,7 @@ fn follow(edit rack: Rack, origin: Origin) -> Bool {
     }
   }
 
-  if not rack.allows(move) { return false }
+  if not rack.can_make(move) { return false }
   rack.make(move)
   true
 }

@@ -1,4 +1,8 @@
+import json
+import random { Rng }
 import ./book
+import ./rack { Move, Rack, most_steps }
+import ./recipe { Recipe }
 
 fn flower(name: Str) -> Rod {
   (book.levels.first_where(level => level.name == name) else panic("it's in the book")).target()
@@ -51,5 +55,38 @@ test "each flower in the book is copied as the model says, in every pair of colo
           == reworded(level.target().description(), from, to)
       }
     }
+  }
+}
+
+// With so few colors and counts, rods often melt together or become the same.
+const few_colors: List<Color> = [:red, :white, :blue]
+
+fn full_rack(edit chance: Rng) -> Rack {
+  var rack = Rack(few_colors[chance.below(3)])
+  while rack.steps() < most_steps {
+    (color, place) = (few_colors[chance.below(3)], chance.below(rack.rods.size))
+    match chance.below(8) {
+      0 => rack.take_up(:fresh(color))
+      1 => rack.take_up(:rod(place))
+      2 => rack.make(:pinch(5))
+      3 | 4 => rack.make(:bundle(6, place))
+      else => rack.make(:dip(color))
+    }
+  }
+
+  rack
+}
+
+test "a copy of a full rack's rod, and each copy of that, comes back from its recipe" {
+  var chance = random.new(each(0..200))
+  var rack = full_rack(edit chance)
+  for _ in 0..4 {
+    colors = rack.in_hand().colors()
+    from = colors[chance.below(colors.size)]
+    to = few_colors.filter(color => color != from)[chance.below(2)]
+    expected = reworded(rack.in_hand().description(), from, to)
+    written = json.encode(recipe.of(rack.recolored(Recoloring { from, to })))
+    rack = json.decode<Recipe>(written).rack() else panic("it isn't damaged")
+    expect rack.in_hand().description() == expected
   }
 }
