@@ -2,7 +2,8 @@
 import json { Json }
 import ../rules/glass { Color }
 import ../rules/rack { Rack }
-import ../rules/rod { Rod }
+import ../rules/recoloring { Recoloring, is_copy }
+import ../rules/rod { Rod, has_color }
 import ../rules/tray { Cane, Tray, each_position_has_a_place, is_shown }
 import ./seating { Pattern, most_rods }
 
@@ -43,6 +44,32 @@ pub fn Design.bring_in(self, edit tray: Tray, rack: Rack) {
   claim if @arrange((old tray).set_rods()).has(rack.in_hand()) { tray == old tray }
 
   if not @arrange(tray.set_rods()).has(rack.in_hand()) { tray.bring_forward(rack) }
+}
+
+// Keeps a copy of a rod in another color, just as a rod from the free bench is kept.
+pub fn Design.keep_copy(self, edit tray: Tray, original: Rack, change: Recoloring) {
+  spec made = change.rod(original.in_hand())
+  spec is_new = every cane in old tray.canes { cane.rod() != some(made) }
+  claim @arrange(tray.set_rods()).has(made)
+
+  // A new rod is the newest, and leaves the others as they were. No rod is there twice.
+  claim tray.canes.size == old tray.canes.size + (if is_new { 1 } else { 0 })
+  claim if is_new {
+    tray.canes[..old tray.canes.size] == old tray.canes
+      and tray.canes.last() is some(newest)
+      and newest.rod() is some(rod)
+      and is_copy(rod, original.in_hand(), change.from, change.to)
+      and not has_color(rod, change.from)
+  }
+
+  // Copying never loses a finished rod, or changes its colors or its name.
+  claim every before in old tray.canes {
+    any after in tray.canes { after.name == before.name and after.rod() == before.rod() }
+  }
+
+  copies = original.recolored(change)
+  tray.keep_own(copies)
+  @bring_in(edit tray, copies)
 }
 
 // For each place in the tray, whether its rod is in the paperweight.
