@@ -6,6 +6,7 @@ import ./paint/seating { Pattern }
 import ./rules/bench { Bench }
 import ./rules/glass { Color }
 import ./rules/rack { Rack }
+import ./rules/recoloring { Recoloring }
 import ./rules/salvage
 import ./rules/scores { Scores }
 import ./rules/shelf { Shelf }
@@ -57,6 +58,10 @@ pub fn shelve(bench: Bench) { @shelf_saver.change(Shelf.put(_, bench)) }
 pub fn keep_own(rack: Rack) { @tray_saver.change(Tray.keep_own(_, rack)) }
 
 pub fn bring_in(rack: Rack) { @tray_saver.change(Design.bring_in(@design, _, rack)) }
+
+pub fn keep_copy(original: Rack, change: Recoloring) {
+  @tray_saver.change(Design.keep_copy(@design, _, original, change))
+}
 
 pub fn set_seat(cane: Cane, has_seat: Bool) { @tray_saver.change(seat_cane(_, cane, has_seat)) }
 

@@ -6,6 +6,11 @@ must only panic explicitly
 
 pub data Recoloring { from: Color, to: Color } where from != to
 
+// This is none until two different colors have been chosen.
+pub fn of(from: Color?, to: Color?) -> Recoloring? {
+  if from == to { none } else { Recoloring { from: try from, to: try to } }
+}
+
 pub fn Recoloring.color(self, color: Color) -> Color {
   if color == @from { @to } else { color }
 }

@@ -15,6 +15,8 @@ pub Cane is Json
 pub Tray is Json
 
 // This is none if the saved moves have been damaged.
+pub fn Cane.rack(self) -> Rack? { recipe.replay(@core, @moves) }
+
 pub fn Cane.rod(self) -> Rod? {
   claim every kept: Rack {
     if recipe.of(kept) == (recipe.Recipe { core: @core, moves: @moves }) {
@@ -22,7 +24,7 @@ pub fn Cane.rod(self) -> Rod? {
     }
   }
 
-  (try recipe.replay(@core, @moves)).in_hand()
+  (try @rack()).in_hand()
 }
 
 fn Cane.is_from(self, rack: Rack) -> Bool { @rod() == some(rack.in_hand()) }
@@ -44,6 +46,10 @@ pub fn Tray.holds(self, rack: Rack) -> Bool {
   claim result == any cane in @canes { cane.rod() == some(rack.in_hand()) }
 
   @canes.any(cane => cane.is_from(rack))
+}
+
+pub fn Tray.name_of(self, rod: Rod) -> Text? {
+  (try @canes.first_where(cane => cane.rod() == some(rod))).name
 }
 
 // A rod that's made again isn't kept twice, and keeping one never disturbs the others.
@@ -71,7 +77,7 @@ pub fn Tray.keep(edit self, name: Str, rack: Rack) {
   @canes.push(Cane { name, core: kept.core, moves: kept.moves })
 }
 
-// Rods from the free bench are numbered in the order that they're kept.
+// Copies and rods from the free bench are numbered in the order that they're kept.
 pub fn Tray.keep_own(edit self, rack: Rack) {
   claim @holds(rack) and @canes[..old @canes.size] == old @canes
   claim @canes.size == old @canes.size + (if (old self).holds(rack) { 0 } else { 1 })
@@ -79,8 +85,12 @@ pub fn Tray.keep_own(edit self, rack: Rack) {
     added.rod() == some(rack.in_hand()) and added.is_set
   }
 
+  @keep(@next_own_name(), rack)
+}
+
+pub fn Tray.next_own_name(self) -> Text {
   title = "My flower"
-  @keep("{title} {@canes.count(cane => cane.name.starts_with(title)) + 1}", rack)
+  "{title} {@canes.count(cane => cane.name.starts_with(title)) + 1}"
 }
 
 // Taking a rod out of the paperweight doesn't lose it, or touch any other.

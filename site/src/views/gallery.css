@@ -11,7 +11,11 @@ aside { display: grid; gap: 18px; padding-top: 8px }
 
 .tray { display: grid; grid-template-columns: repeat(auto-fill, minmax(56px, 1fr)); gap: 4px }
 .tray button { padding: 2px; border-radius: 50%; cursor: pointer; transition: scale 0.15s, opacity 0.15s }
-.tray [aria-pressed="false"] { opacity: 0.3; scale: 0.75 }
+.tray .out { opacity: 0.3; scale: 0.75 }
+
+#finished-rods { outline: none }
+.choosing small { color: var(--ember) }
+.choosing .tray { border-radius: 14px; background: #ff9d4214; box-shadow: 0 0 0 1px var(--ember) }
 
 @media (width < 900px) {
   .gallery { grid-template-columns: 1fr }

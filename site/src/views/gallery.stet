@@ -2,8 +2,11 @@
 import icons { Icon }
 import ../paint/seating { Pattern, most_rods }
 import ../rules/glass { Color }
+import ../rules/rack { Rack }
+import ../rules/tray { Cane }
 import ../saved
 import ../screens
+import ./copy_dialog { CopyDialog }
 import ./pictures { Slice }
 import ./showcase { Showcase }
 
@@ -84,9 +87,51 @@ view Grounds() {
   </fieldset>
 }
 
+// How far the player has got with a copy. Leaving the screen ends it.
+type Copying = not_begun | choosing_rod | choosing_colors(name: Text, original: Rack)
+
 view FinishedRods() {
-  <fieldset>
-    <legend>"Finished rods" <small>"Press one to take it out or put it in"</small></legend>
+  var copying = Copying.not_begun
+  live is_choosing = @copying is :choosing_rod
+
+  // This hears Escape wherever the focus is.
+  task cancel_on_escape {
+    run while @is_choosing
+
+    await Window.wait_for_key("Escape")
+    stop_copying()
+  }
+
+  fn start_copying() {
+    @copying = :choosing_rod
+    Window.focus("finished-rods")
+  }
+
+  fn stop_copying() {
+    @copying = :not_begun
+    Window.focus("copy")
+  }
+
+  fn press(cane: Cane, has_seat: Bool) {
+    if not @is_choosing { return saved.set_seat(cane, not has_seat) }
+    @copying = :choosing_colors(cane.name, cane.rack() else panic("a damaged rod has no button"))
+  }
+
+  if @is_choosing {
+    <button on.click={stop_copying()}>"Cancel"</button>
+  } else if saved.tray.canes.any(cane => cane.rod() is not none) {
+    <button id="copy" on.click={start_copying()}>
+      <Icon name={icons.palette}/>
+      "Copy in another color"
+    </button>
+  }
+  <fieldset id="finished-rods" tabindex="-1" class.choosing={@is_choosing}>
+    <legend>
+      "Finished rods"
+      <small>
+        if @is_choosing { "Press the one to copy" } else { "Press one to take it out or put it in" }
+      </small>
+    </legend>
     <div class="tray">
       // A press can move a rod to the end, and its button and the focus go with it.
       for place, cane in saved.tray.canes key (cane.name, cane.core, cane.moves) {
@@ -94,14 +139,18 @@ view FinishedRods() {
         has_seat = saved.seated[place]
         <button
           class="plain"
-          aria-label={cane.name}
+          class.out={not has_seat}
+          aria-label={if @is_choosing { "Copy {cane.name}" } else { cane.name }}
           data-tip={cane.name}
-          aria-pressed={has_seat}
-          on.click={saved.set_seat(cane, not has_seat)}
+          aria-pressed={if @is_choosing { none } else { some(has_seat) }}
+          on.click={press(cane, has_seat)}
         >
           <Slice rod={rod} pixels={128} aria-hidden="true"/>
         </button>
       }
     </div>
   </fieldset>
+  if @copying is :choosing_colors(name, original) {
+    <CopyDialog name={name} original={original} on.close={stop_copying()}/>
+  }
 }

@@ -1,0 +1,143 @@
+import json
+import test_tabs { BrowserTab, css, role }
+import ../helpers { counts, glass_at, in_hand, open_flower, open_still, play }
+import ../rules/book
+import ../rules/tray { Tray }
+
+with test_tabs
+
+const copy_button = "Copy in another color"
+
+fn tray_of(flowers: [Str]) -> Tray {
+  var tray = Tray {}
+  for level in book.levels.filter(level => flowers.has(level.name)) {
+    tray.keep(level.name, level.solution)
+  }
+
+  tray
+}
+
+fn open_with(tray: Tray) -> BrowserTab {
+  tab = open_still()
+  tab.store(:local, "tray", json.encode(tray))
+  tab.click("Paperweight")
+  tab
+}
+
+fn try_copy(tab: BrowserTab, name: Str, from: Str, to: Str) {
+  play(tab, [copy_button, "Copy {name}", "Change {from}", "To {to}"])
+}
+
+fn keep_copy(tab: BrowserTab, name: Str, from: Str, to: Str) {
+  try_copy(tab, name, from, to)
+  tab.click("Keep the copy")
+}
+
+fn preview(tab: BrowserTab) -> Text { tab.attribute(css("#preview"), "aria-label") else "" }
+
+fn note(tab: BrowserTab) -> Text { tab.texts(css("dialog [role=status]")).join("|") }
+
+// The rods that are saved, oldest first, with whether each one's button shows a seat.
+fn rods(tab: BrowserTab) -> List<Text> {
+  json.decode<Tray>(tab.stored(:local, "tray") else "").canes.map(cane => {
+    has_seat = tab.attribute(role(:button, cane.name), "aria-pressed") == some("true")
+    rod = cane.rod() else panic("it isn't damaged")
+    "{cane.name}: {rod.description()}{if has_seat { "" } else { " (out)" }}"
+  })
+}
+
+const bullseye = "Bullseye: red rod, coated white, coated blue"
+
+test "a copy is kept like any rod, and changes no score and no unfinished rod" {
+  set_time_limit(2m)
+  tab = open_still()
+  tab.click("Paperweight")
+  expect not tab.is_visible(copy_button)
+  play(tab, ["Bench", "Dip in white", "Dip in blue", "Next flower", "Dip in white", "Paperweight"])
+  expect tab.is_visible(copy_button)
+  keep_copy(tab, "Bullseye", "blue", "green")
+  tab.reload()
+  expect tab.texts(css("h2")) == ["Periwinkle"] and counts(tab) == ["1", "5"]
+  expect in_hand(tab) == "Your rod: yellow rod, coated white"
+  tab.click("Pattern book")
+  expect tab.is_visible("1 of 24 matched · 3 of 72 stars")
+  tab.click("Paperweight")
+  first = "My flower 1: red rod, coated white, coated green"
+  expect rods(tab) == [bullseye, first]
+
+  // It can be copied again, and the free bench goes on from the copies' numbers.
+  keep_copy(tab, "My flower 1", "green", "red")
+  open_flower(tab, "Free bench")
+  play(tab, ["Start from yellow", "Dip in pink", "Set it in the paperweight", "Paperweight"])
+  second = "My flower 2: red rod, coated white, coated red"
+  third = "My flower 3: yellow rod, coated pink"
+  expect rods(tab) == [bullseye, first, second, third]
+  tab.click("My flower 1")
+  expect rods(tab) == [bullseye, "{first} (out)", second, third]
+  tab.click("My flower 1")
+  expect rods(tab) == [bullseye, first, second, third]
+}
+
+test "only a rod's own colors can be changed, and the copy is shown before it's kept" {
+  tab = open_with(tray_of(["Daisy"]))
+  play(tab, [copy_button, "Copy Daisy"])
+  expect tab.texts(css("[aria-label^=Change]")) == ["Yellow", "White", "Green"]
+  expect tab.count(css("[aria-label^='To ']")) == 8 and tab.is_disabled("Keep the copy")
+  expect glass_at(tab, "#preview", 0.0, 0.0) == "yellow"
+  play(tab, ["Change yellow", "To red"])
+  expect preview(tab)
+    == "The copy: red rod, coated white, 8 of these around (red rod), coated green"
+  expect glass_at(tab, "#preview", 0.0, 0.0) == "red" and note(tab) == "It will be My flower 1."
+  tab.press("escape")
+  expect tab.count(css("dialog")) == 0
+  expect rods(tab)
+    == ["Daisy: yellow rod, coated white, 8 of these around (yellow rod), coated green"]
+}
+
+test "the color changes in both the petals and the heart" {
+  tab = open_with(tray_of(["Columbine"]))
+  keep_copy(tab, "Columbine", "white", "pink")
+  expect rods(tab)[1]
+    == "My flower 1: yellow rod, coated pink, coated violet, 5 of these around "
+      + "(yellow rod, coated pink, pinched to 5 points), coated green"
+}
+
+test "a color can't be changed to itself, whichever is chosen first" {
+  tab = open_with(tray_of(["Bullseye"]))
+  try_copy(tab, "Bullseye", "red", "blue")
+  expect tab.is_disabled("To red") and tab.is_enabled("Keep the copy")
+  tab.click("Change blue")
+  expect tab.texts(css("dialog [aria-pressed=true]")) == ["Blue"] and preview(tab) == bullseye
+  expect tab.is_disabled("To blue") and tab.is_disabled("Keep the copy")
+  expect note(tab) == "Now choose its new color."
+}
+
+fn all_that_is_saved(tab: BrowserTab) -> List<(Text, Text?)> {
+  tab.stored_keys(:local).sorted().map(key => (key, tab.stored(:local, key)))
+}
+
+test "Cancel and Escape leave everything as it was, at each stage" {
+  set_time_limit(2m)
+  var tray = tray_of(["Bullseye", "Daisy"])
+  tray.set(0, false)
+  tab = open_with(tray)
+  play(tab, ["Bench", "Dip in white", "Paperweight"])
+  (screen, stored) = (tab.screen(), all_that_is_saved(tab))
+  uses_escape = each(false, true)
+  for name in ["Bullseye", "Daisy"] {
+    presses: List<Text> = [copy_button, "Copy {name}", "Change white", "To pink"]
+    for count in 1..=presses.size {
+      for button in presses[..count] { play(tab, [button]) }
+      expect tab.screen() != screen
+      if uses_escape { tab.press("escape") } else { tab.click("Cancel") }
+      expect tab.screen() == screen and all_that_is_saved(tab) == stored
+      expect tab.is_focused(copy_button)
+    }
+  }
+}
+
+test "leaving the screen ends the choice of a rod" {
+  tab = open_with(tray_of(["Bullseye"]))
+  play(tab, [copy_button, "Bench", "Paperweight", "Bullseye"])
+  expect rods(tab) == ["{bullseye} (out)"]
+}
