@@ -17,6 +17,8 @@ def on_target(*keys):
     return [f'tab.press_in("The target", "{key}"); wait(1s)' for key in keys]
 
 
+TO_COPY = click('"Dip in white"', '"Dip in blue"', '"Paperweight"', '"Copy in another color"')
+
 # The steps that lead to each scene. Between them they have every way that a control is marked. Each
 # has to fit the window, or Tab would scroll it, and every pixel would change.
 SCENES = {
@@ -35,11 +37,14 @@ SCENES = {
     "zoomed-twice": on_target("+", "+"),
     "zoomed-fully-and-panned": on_target("+", "+", "+", "+", "left", "up"),
     "taken-out": click('"Dip in white"', '"Dip in blue"', '"Paperweight"', '"Bullseye"'),
+    "rod-to-copy": TO_COPY,
+    "copy": TO_COPY + click('"Copy Bullseye"', '"Change red"', '"To green"'),
 }
 
-# A click on the title takes the focus away, and Tab then starts from the top.
+# A click on the title, or a dialog's, takes the focus away, and Tab then starts from the top.
 STEPS = """tab = open_blank_tab(); tab.set_reduced_motion(true); tab.resize(1000, 900); tab.visit("/"); \
-{lead}; tab.click(css("h1")); tab.screenshot("focus-{scene}-0"); \
+{lead}; tab.click(css(if tab.count(css("dialog")) == 0 {{ "h1" }} else {{ "dialog h2" }})); \
+tab.screenshot("focus-{scene}-0"); \
 for stop in 1..50 {{ tab.press("tab"); if tab.count(css(":focus")) == 0 {{ break }}; \
 tab.screenshot("focus-{scene}-{{stop}}") }}
 """

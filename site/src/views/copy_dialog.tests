@@ -1,7 +1,9 @@
 import json
-import test_tabs { BrowserTab, css, role }
+import test_tabs { BoundingBox, BrowserTab, css, role, wait }
 import ../helpers { counts, glass_at, in_hand, open_flower, open_still, play }
 import ../rules/book
+import ../rules/glass { Color }
+import ../rules/recipe { Origin }
 import ../rules/tray { Tray }
 
 with test_tabs
@@ -140,4 +142,106 @@ test "leaving the screen ends the choice of a rod" {
   tab = open_with(tray_of(["Bullseye"]))
   play(tab, [copy_button, "Bench", "Paperweight", "Bullseye"])
   expect rods(tab) == ["{bullseye} (out)"]
+}
+
+fn tab_to(tab: BrowserTab, label: Str) {
+  for _ in 0..30 {
+    if tab.is_focused(role(:button, label)) { return }
+    tab.press("tab")
+  }
+
+  panic("Tab never reached {label}")
+}
+
+test "a rod that has no seat can be copied by keyboard alone, and still has none" {
+  tab = open_with(tray_of(["Marguerite"]))
+  tab.click("Marguerite")
+  tab.reload()
+  tab.press_in(role(:tab, "Paperweight"), "enter")
+  for button in [copy_button, "Copy Marguerite", "Change white", "To aqua", "Keep the copy"] {
+    tab_to(tab, button)
+    tab.press("enter")
+  }
+
+  expect rods(tab) == [
+    "Marguerite: white rod, 8 of these around (yellow rod, coated red), coated green (out)",
+    "My flower 1: aqua rod, 8 of these around (yellow rod, coated red), coated green",
+  ]
+  expect tab.is_focused(copy_button)
+}
+
+test "one Escape ends the choice of a rod, wherever the focus is, and leaves a waiting bundle" {
+  tab = open_with(tray_of(["Bullseye"]))
+  open_flower(tab, "Daisy")
+  play(tab, ["Dip in white", "Bundle 8 copies", "Paperweight", copy_button])
+  match each("on a rod, with its tip", "on the screen's tab", "nowhere") {
+    "nowhere" => tab.click(css("h1"))
+    "on the screen's tab" => tab.focus(role(:tab, "Paperweight"))
+    else => tab_to(tab, "Copy Bullseye")
+  }
+
+  wait(1s)
+  expect not tab.is_visible(copy_button)
+  tab.press("escape")
+  expect tab.is_focused(copy_button)
+  tab.click("Bench")
+  expect tab.is_visible("Around rod 1")
+}
+
+// Bullseye is the oldest, and the others are pinched.
+fn full_tray(count: Size = 48) -> Tray {
+  var tray = tray_of(["Bullseye"])
+  for number in 0..count - 1 {
+    moves = List.filled(1 + number / 72, Origin.pinch(4 + number / 8 % 9))
+    tray.keep("Star {number}", recipe.replay(Color.all[number % 8], moves) else panic("they fit"))
+  }
+
+  tray
+}
+
+fn is_on_screen(box: BoundingBox) -> Bool {
+  0.0 <= box.x and box.x + box.width <= 390.0 and 0.0 <= box.y and box.y + box.height <= 800.0
+}
+
+test "a copy takes the oldest seat of a full paperweight, and the dialog fits a phone" {
+  set_time_limit(2m)
+  tab = open_with(full_tray())
+  tab.resize(390, 800)
+  before = rods(tab)
+  expect before.size == 48 and not before.any(rod => rod.ends_with("(out)"))
+  try_copy(tab, "Bullseye", "red", "violet")
+  for part in ["dialog", "#preview", "[aria-label='To green']", "dialog .primary"] {
+    expect is_on_screen(tab.bounding_box(css(part)))
+  }
+
+  expect tab.bounding_box(css("#preview")).width >= 320.0
+  expect not tab.overflows_horizontally(css("html"))
+    and not tab.overflows_horizontally(css("dialog"))
+  tab.click("Keep the copy")
+  after = rods(tab)
+  expect after[0] == "{bullseye} (out)" and after[1..48] == before[1..]
+  expect after[48..] == ["My flower 1: violet rod, coated white, coated blue"]
+}
+
+test "a phone shows Cancel and the first rods to choose from, however long the tray is" {
+  set_time_limit(2m)
+  tab = open_with(full_tray(count: each(1, 48, 150)))
+  tab.resize(390, 800)
+  play(tab, [copy_button])
+  for button in ["Cancel", "Copy Bullseye"] { expect is_on_screen(tab.bounding_box(button)) }
+  tab.press("tab")
+  expect tab.is_focused("Copy Bullseye")
+}
+
+test "a double click neither closes the dialog nor presses a rod that's under it" {
+  set_time_limit(2m)
+  tab = open_with(full_tray())
+  before = rods(tab)
+  play(tab, [copy_button])
+  tab.double_click("Copy Star 4")
+  play(tab, ["Change violet", "To red"])
+  tab.click("Cancel")
+  try_copy(tab, "Bullseye", "red", "violet")
+  tab.double_click("Keep the copy")
+  expect rods(tab).size == 49 and rods(tab)[1..48] == before[1..]
 }

@@ -13,7 +13,9 @@ aside { display: grid; gap: 18px; padding-top: 8px }
 .tray button { padding: 2px; border-radius: 50%; cursor: pointer; transition: scale 0.15s, opacity 0.15s }
 .tray .out { opacity: 0.3; scale: 0.75 }
 
-#finished-rods { outline: none }
+/* Cancel and the first rows of rods come into view with the legend. */
+#tray-legend { outline: none; scroll-margin-block: 70px 200px }
+
 .choosing small { color: var(--ember) }
 .choosing .tray { border-radius: 14px; background: #ff9d4214; box-shadow: 0 0 0 1px var(--ember) }
 

@@ -102,9 +102,11 @@ view FinishedRods() {
     stop_copying()
   }
 
+  // The focus goes to the legend, since the browser would scroll to the middle of a long tray.
   fn start_copying() {
     @copying = :choosing_rod
-    Window.focus("finished-rods")
+    Window.focus("tray-legend")
+    Window.scroll_into_view("tray-legend")
   }
 
   fn stop_copying() {
@@ -125,8 +127,8 @@ view FinishedRods() {
       "Copy in another color"
     </button>
   }
-  <fieldset id="finished-rods" tabindex="-1" class.choosing={@is_choosing}>
-    <legend>
+  <fieldset class.choosing={@is_choosing}>
+    <legend id="tray-legend" tabindex="-1">
       "Finished rods"
       <small>
         if @is_choosing { "Press the one to copy" } else { "Press one to take it out or put it in" }
