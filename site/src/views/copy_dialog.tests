@@ -4,7 +4,7 @@ import ../helpers { counts, glass_at, in_hand, open_flower, open_still, play }
 import ../rules/book
 import ../rules/glass { Color }
 import ../rules/recipe { Origin }
-import ../rules/tray { Tray }
+import ../rules/tray { Cane, Tray }
 
 with test_tabs
 
@@ -244,4 +244,80 @@ test "a double click neither closes the dialog nor presses a rod that's under it
   try_copy(tab, "Bullseye", "red", "violet")
   tab.double_click("Keep the copy")
   expect rods(tab).size == 49 and rods(tab)[1..48] == before[1..]
+}
+
+test "a copy that's its own heart, or just a plain rod, outlasts a reload and is copied again" {
+  set_time_limit(2m)
+  tab = open_with(tray_of(["Daisy"]))
+  keep_copy(tab, "Daisy", "yellow", "white")
+  tab.reload()
+  tab.click("Paperweight")
+  keep_copy(tab, "My flower 1", "white", "pink")
+  expect rods(tab)[1..] == [
+    "My flower 1: white rod, 8 of these around (white rod), coated green",
+    "My flower 2: pink rod, 8 of these around (pink rod), coated green",
+  ]
+
+  tab.store(:local, "tray", json.encode(tray_of(["Bullseye"])))
+  keep_copy(tab, "Bullseye", "blue", "red")
+  keep_copy(tab, "My flower 1", "white", "red")
+  tab.reload()
+  tab.click("Paperweight")
+  keep_copy(tab, "My flower 2", "red", "aqua")
+  expect rods(tab)[2..] == ["My flower 2: red rod", "My flower 3: aqua rod"]
+  expect tab.is_visible("It holds slices of 4 rods.")
+}
+
+test "a copy that's in the tray already is named, and gets a seat instead of a number" {
+  tab = open_with(tray_of(["Bullseye"]))
+  keep_copy(tab, "Bullseye", "blue", "green")
+  tab.click("Bullseye")
+  try_copy(tab, "My flower 1", "green", "blue")
+  expect note(tab) == "You have this rod already, as Bullseye."
+  tab.click("Keep the copy")
+  expect rods(tab) == ["My flower 1: red rod, coated white, coated green", bullseye]
+}
+
+test "a copy that's a flower's target doesn't match it, or touch the work on it" {
+  var tray = Tray {}
+  tray.keep_own(recipe.replay(:red, [:dip(:white), :dip(:pink)]) else panic("they're dips"))
+  tab = open_with(tray)
+  play(tab, ["Bench", "Dip in white", "Paperweight"])
+  before = all_that_is_saved(tab).filter(((key, _)) => key != "tray")
+  keep_copy(tab, "My flower 1", "pink", "blue")
+  expect rods(tab)[1] == "My flower 2: red rod, coated white, coated blue"
+  expect all_that_is_saved(tab).filter(((key, _)) => key != "tray") == before
+  tab.click("Bench")
+  expect in_hand(tab) == "Your rod: red rod, coated white" and counts(tab) == ["1", "4"]
+}
+
+test "a tray of only damaged rods has nothing to copy" {
+  tab = open_with(Tray { canes: [Cane { name: "Bad", core: :red, moves: [:bundle(6, 3)] }] })
+  expect tab.is_visible("Rearrange") and not tab.is_visible(copy_button)
+}
+
+test "two tabs that copy at once lose nothing, even if one can't save at first" {
+  set_time_limit(2m)
+  (one, other) = (open_with(tray_of(["Bullseye"])), open_still())
+  other.click("Paperweight")
+  (is_full, color) = (each(false, true), each("green", "pink"))
+  try_copy(one, "Bullseye", "blue", color)
+  if is_full {
+    one.set_storage_full(true)
+    one.click("Keep the copy")
+    one.set_storage_full(false)
+  }
+
+  keep_copy(other, "Bullseye", "blue", "green")
+  other.click("Bullseye")
+  one.click(if is_full { "Circlets" } else { "Keep the copy" })
+  var expected: List<Text> = [
+    "{bullseye} (out)",
+    "My flower 1: red rod, coated white, coated green",
+  ]
+  if color == "pink" {
+    expected.push("My flower 2: red rod, coated white, coated pink")
+  }
+
+  expect rods(one) == expected and rods(other) == expected
 }
