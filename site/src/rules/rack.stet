@@ -185,7 +185,13 @@ pub fn Rack.recolored(self, change: Recoloring) -> Rack {
   claim result.in_hand() == change.rod(@in_hand())
 
   var copies = Rack(change.color(@core))
-  for rod in @rods { copies.hold(change.rod(rod)) }
+  for place, rod in @rods {
+    invariant copies.steps() <= @rods[..place].count(earlier => earlier.is_worked())
+    invariant every earlier in @rods[..place] { copies.rods.has(change.rod(earlier)) }
+
+    copies.hold(change.rod(rod))
+  }
+
   copies.hold(change.rod(@in_hand()))
   copies
 }
