@@ -113,7 +113,9 @@ pub fn Tray.bring_forward(edit self, rack: Rack) {
     == (old @canes).filter(cane => not cane.is_from(rack))
 
   // The one that moves keeps its name too.
-  claim every cane in old @canes { @canes.has(cane) or @canes.has(Cane { ..cane, is_set: true }) }
+  claim every cane in old @canes {
+    @canes.has(cane) or @canes.has(Cane { ..cane, is_set: true })
+  }
 
   @set_as_newest(@canes.find_where(cane => cane.is_from(rack)) else return)
 }
