@@ -67,3 +67,70 @@ I saw each of these. README.md allows them or is silent, but they could hurt a p
 - All 826 changes of color of the book's flowers. Each is kept, reads back from its JSON, and has
   none of the old color.
 - The first 30,000 wildflowers. All grow, none hides a coat, and the first repeat is 807.
+
+## 2027-01-09, again, at 9bbd40b
+
+Three more bugs, and again none in the rules of the game. I saw them all in the built site, in
+headless Chromium, and not on a real phone. I didn't try the first review's findings again.
+
+### Bugs
+
+**1. On a slow phone, a double tap on a flower in the book erases its unfinished rod.**
+
+- Input: a touch screen at 390 by 800, with the processor slowed to half by Chromium's throttling. At
+  Rosetta, dip in white, pinch to 12, dip in red, dip in white and pinch to 12. Open the pattern book,
+  and don't scroll. Tap Rosetta's picture twice, 150 ms apart, at (250, 760).
+- Right answer: Rosetta opens with its five moves, as it does after one tap. README.md says that an
+  unfinished rod waits until you open its flower, and the player only pressed the flower.
+- What it did: the second tap pressed Start over, which had come under the finger. The rod was plain,
+  the count was 0, and Undo was disabled. The work was still gone after a reload.
+- That happened in 3 tries of 3 at half speed, where the flower took 0.6 s to open, and in 5 of 5 at a
+  quarter. It never happened at full speed, or with a mouse. It's like the first review's bug 2, but
+  it needs no long tray, and it loses work.
+
+**2. After the browser's graphics are reset, the target and the finished rods stay blank.**
+
+- Input: Chromium with accelerated canvases, for which I used `--enable-gpu --use-gl=angle
+  --use-angle=swiftshader --ignore-gpu-blocklist`. At Daisy, dip in white. Send the DevTools command
+  `Browser.crashGpuProcess`, which stands in for a graphics driver's reset. Wait until the browser has
+  restored the canvases, and then bundle 8 around rod 1.
+- Right answer: the pictures come back. SPEC.md says that the page shows a target slice, and the game
+  can't be played without one.
+- What it did: the target, the rod in hand and the rack went blank, with no message. The bundle
+  counted and its rod was drawn, but the target and rod 2 stayed blank.
+- Likewise on the paperweight's screen, with Bullseye and Daisy finished. The tray looked empty, and
+  the paperweight turned with no rods in it, beside "It holds slices of 2 rods."
+- Nothing is lost. Going to another screen and back drew the paperweight and the tray again.
+
+**3. On a short phone, the target and the rod in hand scroll out of view.**
+
+- Input: an upright touch screen at 375 by 553, which is about what a small phone has left inside its
+  browser's bars. Open Bouquet, and scroll down just far enough to press Hint.
+- Right answer: both still show. README.md says, with no exception, "On a phone, the target and the
+  rod in hand stay in view while the tools scroll."
+- What it did: both were off the top of the screen, and at the bundles only a third of each showed.
+  They also scroll away at 360 by 560, 320 by 568 and 844 by 390. They stay at 375 by 600, and not at
+  375 by 599. A comment in the styles excepts a phone on its side, but not one that's upright.
+
+### For the owner to decide
+
+- **A finger can hardly tilt the paperweight,** though the page says "Drag it to turn and tilt it." A
+  straight drag of 150 pixels up or down only nudges it, and then scrolls the page instead.
+- **In a high-contrast theme, the pots lose their colors.** With forced colors, the free bench's other
+  starting colors are seven empty circles with no names. The dips and fresh rods show only their names.
+- **A paperweight that's held still isn't drawn again when the window grows.** Going from 400 by 500
+  to 1600 by 1100 stretched its 451 pixels over 970.
+
+### What else I tried
+
+- About 6,000 random presses in the built site, with reloads, against a model of README.md's rules that
+  I wrote for this. They covered the book's flowers, the free bench, hints, 180 copies, and a tray of
+  up to 116 rods. The rod in hand, the count, the scores, the names and the seats all agreed.
+- A tab that comes back by the Back button, and one that was frozen, after another tab matched a
+  flower. Each showed the new score, and a match in the first kept the other tab's work.
+- Double clicks and taps, at full speed, on the book's flowers, "See it in the paperweight", "Make it
+  again", and the winning move with motion reduced. None made a second move.
+- Where the focus goes after each kind of press at the bench, and Enter held on a pot. Ctrl+Z with
+  Shift, with Caps Lock, and on Russian and German keyboards.
+- The saved picture, Queen Anne's lace fully zoomed on a phone, and the bench at 768 by 1024 and on
+  each side of 900 by 600.
