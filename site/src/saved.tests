@@ -99,6 +99,35 @@ test "two tabs keep their own rods while they're open, and save them side by sid
   }
 }
 
+test "a press that changes nothing leaves the design that another tab saved" {
+  set_time_limit(2m)
+  (one, other) = (open_still(), open_still())
+  for tab in [one, other] { open_flower(tab, "Free bench") }
+  play(other, ["Dip in red", "Pinch to 6 points", "Dip in white"])
+  play(other, ["Bundle 6 copies", "Around rod 2"])
+  dips = each(false, true)
+  if dips {
+    play(one, ["Dip in blue"])
+  } else {
+    play(one, ["Take up rod 1", "Start from yellow", "Take up a fresh yellow rod"])
+  }
+
+  one.reload()
+  open_flower(one, "Free bench")
+  others = "red, pinched to 6 points, coated white, 6 of these around (yellow rod, coated red)"
+  expect in_hand(one) == "Your rod: yellow rod, coated {if dips { "blue" } else { others }}"
+}
+
+test "taking up the rod in hand leaves another tab's attempt at a flower" {
+  (one, other) = (open_still(), open_still())
+  for tab in [one, other] { open_flower(tab, "Marguerite") }
+  play(other, ["Dip in red"])
+  play(one, ["Take up rod 1"])
+  one.reload()
+  open_flower(one, "Marguerite")
+  expect in_hand(one) == "Your rod: yellow rod, coated red" and counts(one)[0] == "1"
+}
+
 test "an unfinished rod still waits when the browser has no room to save it" {
   tab = open_still()
   tab.set_storage_full(true)
