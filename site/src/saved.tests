@@ -25,13 +25,18 @@ test "an attempt outlasts a reload, with its count and the hint that was paid fo
 }
 
 // These are read off the screen, so that a button that's added later gets pressed too.
-fn buttons_that_work(tab: BrowserTab) -> List<Text> {
+fn bench_buttons(tab: BrowserTab) -> List<Text> {
   elsewhere = ["Bench", "Pattern book", "Paperweight", "Zoom", "Keep turning"]
   labels = tab.screen().split('[').list()[1..].map(rest => Text(rest.cut(']').0))
   labels
-    .filter(label => not label.ends_with("disabled") and not label.ends_with(", on"))
+    .filter(label => not label.ends_with("disabled"))
     .filter(label => not elsewhere.any(name => label.starts_with(name)))
-    .map(label => Text(label.cut(':').0))
+}
+
+fn name_in(label: Str) -> Text { (label.strip_suffix(", on") else label).cut(':').0 }
+
+fn buttons_that_work(tab: BrowserTab) -> List<Text> {
+  bench_buttons(tab).filter(label => not label.ends_with(", on")).map(name_in)
 }
 
 fn work_on_show(tab: BrowserTab) -> List<Text> {
@@ -126,6 +131,62 @@ test "taking up the rod in hand leaves another tab's attempt at a flower" {
   one.reload()
   open_flower(one, "Marguerite")
   expect in_hand(one) == "Your rod: yellow rod, coated red" and counts(one)[0] == "1"
+}
+
+const others_draft = `{"core":"yellow","moves":[{"dip":"green"}],"spent":99,"has_hint":false}`
+const others_shelf = `{"flowers":{"Marguerite":` + others_draft + `},"free":` + others_draft + `}`
+
+// Another tab saves its rod just before this press. Returns whether the press changed the work.
+fn press_after_another_tab(tab: BrowserTab, flower: Str, button: Str) -> Bool {
+  tab.store(:local, "shelf", others_shelf)
+  before = (in_hand(tab), rack(tab), counts(tab))
+  tab.click(button)
+  stored = tab.stored(:local, "shelf") else ""
+  if (in_hand(tab), rack(tab), counts(tab)) == before {
+    expect (button, stored) == (button, others_shelf)
+    return false
+  }
+
+  level = book.levels.first_where(level => level.name == flower)
+  bench = json.decode<Shelf>(stored).bench_for(level) else panic("the rod is unfinished")
+  expect "Your rod: {bench.rack.in_hand().description()}" == in_hand(tab) and bench.spent < 99
+  true
+}
+
+test "a press takes the place of another tab's rod exactly when it changes the work" {
+  set_time_limit(4m)
+  flower = each("Marguerite", "Free bench")
+  tab = open_still()
+  open_flower(tab, flower)
+  var chance = random.new(3), outcomes = Set<(Text, Bool)>()
+  for _ in 0..16 {
+    buttons = bench_buttons(tab).map(name_in)
+    untried = buttons.filter(name => not outcomes.keys().any(((kind, _)) => kind == kind_of(name)))
+    choices = if untried.is_empty() { buttons } else { untried }
+    button = choices[chance.below(choices.size)]
+
+    // It's usually a second press that has nothing left to change.
+    for _ in 0..2 {
+      if not bench_buttons(tab).map(name_in).has(button) { break }
+      outcomes.add((kind_of(button), press_after_another_tab(tab, flower, button)))
+    }
+  }
+
+  expect outcomes.has(("Take up", false)) and outcomes.has(("Dip in", true))
+  expect outcomes.has(("Dip in", false)) == (flower == "Free bench")
+}
+
+test "a press that changes nothing doesn't send a late save over another tab's rod" {
+  tab = open_still()
+  play(tab, ["Dip in white", "Dip in blue", "Paperweight", "Green ground"])
+  open_flower(tab, "Marguerite")
+  tab.set_storage_full(true)
+  play(tab, ["Dip in red"])
+  tab.set_storage_full(false)
+  tab.store(:local, "shelf", others_shelf)
+  presses: List<Str> = each(["Take up rod 2"], ["Paperweight", "Green ground"])
+  play(tab, presses)
+  expect tab.stored(:local, "shelf") == others_shelf
 }
 
 test "an unfinished rod still waits when the browser has no room to save it" {
