@@ -53,7 +53,9 @@ pub fn record_match(bench: Bench) {
   @tray_saver.change(Tray.keep(_, level.name, bench.rack))
 }
 
-pub fn shelve(bench: Bench) { @shelf_saver.change(Shelf.put(_, bench)) }
+pub fn shelve(before: Bench, after: Bench) {
+  @shelf_saver.change(Shelf.follow_press(_, before, after))
+}
 
 pub fn keep_own(rack: Rack) { @tray_saver.change(Tray.keep_own(_, rack)) }
 

@@ -3,7 +3,7 @@ import json { Json }
 import storage
 
 // `key`, `default` and `from_text` are the slot's own. `on.change` runs after each change.
-pub helper saver<T: Json + Copy + Owned>(
+pub helper saver<T: Json + Copy + Owned + Equal>(
   slot: storage.slot<T>,
   key: Str,
   default: T,
@@ -16,6 +16,11 @@ pub helper saver<T: Json + Copy + Owned>(
   var base: Text? = none
 
   pub fn change(take make: fn(edit T)) {
+    // What changes nothing mustn't set off a late save, which could replace another tab's work.
+    var changed = copy slot.value
+    make(edit changed)
+    if changed == slot.value { return }
+
     if not slot.has_failed {
       @unsaved.clear()
       @base = Storage.get(:local, key)

@@ -49,13 +49,13 @@ fn saved_bench(chosen: Job) -> Bench {
 }
 
 pub fn make(move: Move) {
-  (held_before, steps_before) = (@bench.rack.held, @bench.rack.steps())
+  before = @bench
   if not @bench.make(move) { return }
   if @bench.is_matched() { saved.record_match(@bench) }
-  save_and_tidy_up()
-  has_melted = @bench.rack.held == held_before
+  save_and_tidy_up(before)
+  has_melted = @bench.rack.held == before.rack.held
   @remark = remark_on(move, has_melted: has_melted)
-  if not has_melted and @bench.rack.steps() == steps_before {
+  if not has_melted and @bench.rack.steps() == before.rack.steps() {
     @remark.add(" That's rod {@bench.rack.held + 1} again.")
   }
 
@@ -73,13 +73,14 @@ fn remark_on(move: Move, has_melted: Bool = false) -> Text {
 }
 
 pub fn take_up(pick: Pick) {
-  rods_before = @bench.rack.rods.size
+  before = @bench
   if not @bench.take_up(pick) { return }
-  save_and_tidy_up()
+  save_and_tidy_up(before)
   number = @bench.rack.held + 1
   @remark = match pick {
     :rod(_) => "Took up rod {number}."
-    :fresh(color) if number > rods_before => "Took up a fresh {color.name} rod, as rod {number}."
+    :fresh(color) if number > before.rack.rods.size =>
+      "Took up a fresh {color.name} rod, as rod {number}."
     :fresh(color) => "Took up rod {number}, which is plain {color.name}."
   }
 }
@@ -106,26 +107,31 @@ pub fn bundle_around(heart: Size) {
 pub fn undo() {
   if @cut is not none { return cancel_cut() }
   if not @bench.can_undo() { return }
-  steps_before = @bench.rack.steps()
+  before = @bench
   @bench.undo()
-  save_and_tidy_up()
+  save_and_tidy_up(before)
   @remark = "Back to rod {@bench.rack.held + 1}."
-  if @job != :free and @bench.rack.steps() < steps_before { @remark.add(" The move still counts.") }
+  if @job != :free and @bench.rack.steps() < before.rack.steps() {
+    @remark.add(" The move still counts.")
+  }
 }
 
 pub fn buy_hint() {
+  before = @bench
   @bench.buy_hint()
-  save_and_tidy_up()
+  save_and_tidy_up(before)
 }
 
 pub fn start_over() {
+  before = @bench
   @bench.start_over()
-  save_and_tidy_up()
+  save_and_tidy_up(before)
 }
 
 pub fn choose_core(color: Color) {
+  before = @bench
   @bench.choose_core(color)
-  save_and_tidy_up()
+  save_and_tidy_up(before)
 }
 
 pub fn keep() {
@@ -140,9 +146,9 @@ pub fn see_in_paperweight() {
   screens.show(:paperweight)
 }
 
-// Every change that the player makes to the bench ends with this.
-fn save_and_tidy_up() {
-  saved.shelve(@bench)
+// Every press that may have changed the bench ends with this.
+fn save_and_tidy_up(before: Bench) {
+  saved.shelve(before, @bench)
   tidy_up()
 }
 

@@ -265,6 +265,11 @@ pub fn Bench.choose_core(edit self, core: Color) {
 // Whether there's anything here to come back to.
 pub fn Bench.is_unfinished(self) -> Bool { @can_start_over() or @cleared is not none }
 
+// The free bench shows no count, so there a dip that melts in leaves the work looking as it did.
+pub fn Bench.looks_like(self, other: Bench) -> Bool {
+  @rack == other.rack and @hint() == other.hint() and (@level is none or @spent == other.spent)
+}
+
 pub fn Bench.can_buy_hint(self) -> Bool {
   claim result == (@level is not none and not @is_matched() and @hint() is none)
 
