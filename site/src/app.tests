@@ -1,5 +1,5 @@
 import test_tabs { css, role, wait }
-import ./helpers { counts, in_hand, open_flower, open_page, play, status }
+import ./helpers { click_after, click_twice, counts, in_hand, open_flower, open_page, play, status }
 
 with test_tabs
 
@@ -79,6 +79,27 @@ test "a bundle that's given up costs nothing" {
 
   expect tab.count(css("#rack button")) == 0 and counts(tab) == ["1", "5"]
   expect in_hand(tab) == "Your rod: yellow rod, coated white"
+}
+
+test "a double click on Cancel only cancels the bundle" {
+  tab = open_page()
+  flower = each("Daisy", "Free bench")
+  open_flower(tab, flower)
+  play(tab, ["Dip in white", "Bundle 8 copies"])
+  if each(false, true) { tab.double_click("Cancel") } else { click_twice(tab, "Cancel") }
+  expect tab.count(css("#rack.choosing")) == 0
+  expect in_hand(tab) == "Your rod: yellow rod, coated white"
+  expect flower != "Daisy" or counts(tab) == ["1", "5"]
+  click_after(tab, 1s)
+  expect in_hand(tab) == "Your rod: yellow rod"
+}
+
+test "both halves of a double click on Undo count" {
+  tab = open_page()
+  open_flower(tab, "Free bench")
+  play(tab, ["Dip in red", "Pinch to 6 points", "Dip in white", "Bundle 6 copies", "Around rod 2"])
+  if each(false, true) { tab.double_click("Undo") } else { click_twice(tab, "Undo") }
+  expect in_hand(tab) == "Your rod: yellow rod, coated red, pinched to 6 points"
 }
 
 test "another move ends the wait for a heart" {

@@ -21,6 +21,18 @@ pub fn play(tab: BrowserTab, buttons: [Str]) {
   wait(1500ms)
 }
 
+// Clicks whatever is under the pointer after this long.
+pub fn click_after(tab: BrowserTab, pause: Duration) {
+  wait(pause)
+  tab.pointer_down()
+  tab.pointer_up()
+}
+
+pub fn click_twice(tab: BrowserTab, control: Str, apart: Duration = 150ms) {
+  tab.hover(control)
+  for pause in [1s, apart] { click_after(tab, pause) }
+}
+
 // The moves spent, and the count to beat.
 pub fn counts(tab: BrowserTab) -> List<Text> { tab.texts(css(".counts dd")) }
 
