@@ -1,5 +1,9 @@
-import test_tabs { css, role, wait }
-import ./helpers { click_after, click_twice, counts, in_hand, open_flower, open_page, play, status }
+import random
+import test_tabs { BrowserTab, css, open_blank_tab, role, wait }
+import ./helpers {
+  buttons_on, click_after, click_twice, counts, in_hand, kind_of, name_in, open_flower, open_page,
+  play, status,
+}
 
 with test_tabs
 
@@ -132,6 +136,81 @@ test "a double click on the winning move is one move" {
   tab.double_click("Dip in blue")
   play(tab, [])
   expect tab.is_visible("Flawless") and counts(tab) == ["2", "4"]
+}
+
+const to_a_tray: List<Text> = [
+  "Dip in white", "Dip in blue", "Next flower", "Dip in white", "Dip in violet",
+  "Pinch to 5 points", "Paperweight",
+]
+
+type Scene = bundle | cleared | result | book | tray | copier
+
+fn set_scene(tab: BrowserTab, scene: Scene) {
+  match scene {
+    :bundle => {
+      open_flower(tab, "Marguerite")
+      play(tab, ["Dip in red", "Dip in white", "Bundle 8 copies"])
+    }
+    :cleared => {
+      open_flower(tab, "Free bench")
+      play(tab, ["Dip in red", "Dip in white", "Start over"])
+    }
+    :result => play(tab, ["Dip in white", "Dip in blue"])
+    :book => play(tab, ["Dip in white", "Pattern book"])
+    :tray => for button in to_a_tray { tab.click(button) }
+    :copier => {
+      set_scene(tab, :tray)
+      play(tab, ["Copy in another color", "Copy Bullseye", "Change red", "To green"])
+    }
+  }
+}
+
+fn shown_and_saved(tab: BrowserTab) -> List<Text> {
+  saves = tab.stored_keys(:local).sorted().map(key => tab.stored(:local, key) else "")
+  buttons_on(tab) + tab.texts(css("h2, .counts dd, [role=status]")) + saves
+}
+
+// One tab gets a double click. The other gets one click, and a second only if the same button is
+// then in the same place, and says that it does the same thing.
+fn compare_a_double_click(hasty: BrowserTab, careful: BrowserTab, label: Str) {
+  name = name_in(label)
+  careful.hover(name)
+  box = careful.bounding_box(name)
+  (x, y) = (box.x + box.width / 2.0, box.y + box.height / 2.0)
+  brings_back = name == "Undo" and status(careful).contains("brings back")
+  click_after(careful, 1s)
+  if buttons_on(careful).has(label) and not brings_back {
+    now = careful.bounding_box(name)
+    if 0.0 < x - now.x < now.width and 0.0 < y - now.y < now.height { click_after(careful, 1s) }
+  }
+
+  click_twice(hasty, name)
+  expect [Text(label)] + shown_and_saved(hasty) == [Text(label)] + shown_and_saved(careful)
+}
+
+test "on every screen, a second click counts exactly when it was on offer at the first" {
+  set_time_limit(8m)
+  scene = each(Scene.all)
+  tabs = ["hasty", "careful"].map(browser => {
+    tab = open_blank_tab(browser: browser)
+    tab.set_frame_rate(4)
+    tab.set_reduced_motion(true)
+    tab.visit("/")
+    set_scene(tab, scene)
+    tab
+  })
+
+  var chance = random.new(Int(scene)), pressed = Set<Text>()
+  for _ in 0..12 {
+    // A kind of button that hasn't been pressed yet goes first, and another screen's tab last.
+    buttons = buttons_on(tabs[0]).filter(label => not label.starts_with("Zoom"))
+    untried = buttons.filter(label => not pressed.has(kind_of(label)))
+    here = untried.filter(label => not Screen.all.any(screen => screen.label == name_in(label)))
+    choices = [here, untried, buttons].first_where(labels => not labels.is_empty()) else buttons
+    label = choices[chance.below(choices.size)]
+    pressed.add(kind_of(label))
+    compare_a_double_click(tabs[0], tabs[1], label)
+  }
 }
 
 test "a hint costs one move, and leads back from a slip to the next right move" {

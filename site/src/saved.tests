@@ -1,7 +1,7 @@
 import json
 import random
 import test_tabs { BrowserTab, css, open_blank_tab }
-import ./helpers { counts, in_hand, open_flower, open_still, play, rack, status }
+import ./helpers { buttons_on, counts, in_hand, kind_of, name_in, open_flower, open_still, play, rack, status }
 import ./rules/book
 
 with test_tabs
@@ -24,16 +24,10 @@ test "an attempt outlasts a reload, with its count and the hint that was paid fo
   expect status(tab) == "Hint: dip it in blue."
 }
 
-// These are read off the screen, so that a button that's added later gets pressed too.
 fn bench_buttons(tab: BrowserTab) -> List<Text> {
   elsewhere = ["Bench", "Pattern book", "Paperweight", "Zoom", "Keep turning"]
-  labels = tab.screen().split('[').list()[1..].map(rest => Text(rest.cut(']').0))
-  labels
-    .filter(label => not label.ends_with("disabled"))
-    .filter(label => not elsewhere.any(name => label.starts_with(name)))
+  buttons_on(tab).filter(label => not elsewhere.any(name => label.starts_with(name)))
 }
-
-fn name_in(label: Str) -> Text { (label.strip_suffix(", on") else label).cut(':').0 }
 
 fn buttons_that_work(tab: BrowserTab) -> List<Text> {
   bench_buttons(tab).filter(label => not label.ends_with(", on")).map(name_in)
@@ -41,11 +35,6 @@ fn buttons_that_work(tab: BrowserTab) -> List<Text> {
 
 fn work_on_show(tab: BrowserTab) -> List<Text> {
   [in_hand(tab)] + counts(tab) + tab.texts(css("#rack li, .hinted")) + buttons_that_work(tab)
-}
-
-fn kind_of(label: Str) -> Text {
-  words = label.words().list()
-  words[..min(2, words.size)].join(" ")
 }
 
 test "whatever was pressed last, a reload leaves the work as it was" {
