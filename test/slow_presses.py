@@ -1,6 +1,6 @@
 #!/usr/bin/env python3
 # Double taps on a slow phone, where the second is made before the page has dealt with the first.
-import sys, time
+import itertools, json, sys, time
 
 sys.dont_write_bytecode = True
 from chromium import expect, open_tab
@@ -29,9 +29,7 @@ def slow_down(tab, times):
     tab.call("Emulation.setCPUThrottlingRate", rate=times)
 
 
-with open_tab() as tab:
-    tab.resize(390, 800, is_phone=True)
-    tab.visit()
+def a_flower_opens_with_its_moves(tab):
     tab.play("Pattern book", "Rosetta", "Dip in white", "Pinch to 12 points", "Dip in red")
     tab.play("Dip in white", "Pinch to 12 points", "Pattern book")
     slow_down(tab, 4)
@@ -48,3 +46,65 @@ with open_tab() as tab:
     tap(tab, (250, 760))
     tap(tab, tab.middle("Start over"))
     expect(tab.work(), ["Rosetta", "0", "Your rod: aqua rod"])
+
+
+def taps_on_what_was_offered_all_count(tab):
+    tab.play("Pattern book", "Free bench")
+    (x, y), (next_x, _) = tab.middle("Dip in white"), tab.middle("Dip in yellow")
+    slow_down(tab, 4)
+
+    # These land on the near edges of two pots.
+    between = (x + next_x) / 2
+    tap(tab, (between - 8, y), (between + 8, y), (between - 8, y), (between + 8, y))
+    expect(tab.work()[2], "Your rod: yellow rod" + ", coated white, coated yellow" * 2)
+    x, y = tab.middle("Undo")
+    tap(tab, (x, y), (x + 12, y - 5))
+    expect(tab.work()[2], "Your rod: yellow rod, coated white, coated yellow")
+
+    tab.play("Bundle 8 copies")
+    x, y = tab.middle("Cancel")
+    tap(tab, (x, y), (x + 20, y + 5), apart=0.45)
+    expect(tab.work()[2], "Your rod: yellow rod, coated white, coated yellow")
+
+
+def the_target_is_only_enlarged_by_two_taps_of_its_own(tab):
+    tab.play("Pattern book")
+    place = (100, 340)
+    slow_down(tab, 4)
+    tap(tab, place, place)
+    expect(tab.value("document.elementFromPoint(%f, %f).id" % tuple(place)), "target")
+    expect(tab.value("target.width"), 880)
+    tap(tab, place, place)
+    assert tab.value("target.width") > 880
+
+
+def a_copy_takes_no_other_rod_out(tab):
+    coats = itertools.permutations(["white", "yellow", "pink", "violet", "blue", "aqua", "green"], 2)
+    canes = [
+        {"name": f"Rod {number}", "core": "red", "moves": [{"dip": color} for color in colors]}
+        for number, colors in enumerate(coats)
+    ]
+    tab.value(f"localStorage.tray = {json.dumps(json.dumps({'canes': canes}))}")
+    tab.visit()
+    tab.play("Paperweight", "Hold still", "Copy in another color")
+    slow_down(tab, 4)
+    place = tab.middle("Copy Rod 41")
+    tap(tab, place, place)
+    expect(tab.value('document.querySelector("dialog [role=status]")?.textContent'),
+           "Choose the color to change.")
+    tab.play("Change red", "To white")
+    place = tab.middle("Keep the copy")
+    tap(tab, place, place)
+    expect(tab.value('document.querySelectorAll(".tray [aria-pressed=true]").length'), 43)
+
+
+for case in [
+    a_flower_opens_with_its_moves,
+    taps_on_what_was_offered_all_count,
+    the_target_is_only_enlarged_by_two_taps_of_its_own,
+    a_copy_takes_no_other_rod_out,
+]:
+    with open_tab() as tab:
+        tab.resize(390, 800, is_phone=True)
+        tab.visit()
+        case(tab)

@@ -1,6 +1,7 @@
 import widgets/shortcuts
 import widgets/tabs
 import widgets/tooltips
+import ./presses
 import ./screens { Screen }
 import ./views/gallery { Gallery }
 import ./views/pattern_book { PatternBook }
@@ -25,7 +26,14 @@ view Page() {
     }
   }
 
-  <div class="page" on.keydown={hear(event)}>
+  <div
+    class="page"
+    on.keydown={hear(event)}
+    on.mount={presses.listen()}
+    on.pointerdown={presses.begin(event)}
+    on.pointercancel={presses.cancel()}
+    on.mousedown={presses.judge(event)}
+  >
     <header>
       <h1><img src="/icon.svg" alt="" width="26" height="26"/>"Flowers in the Rod"</h1>
       <tabs.Tabs

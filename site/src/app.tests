@@ -2,7 +2,7 @@ import random
 import test_tabs { BrowserTab, css, open_blank_tab, role, wait }
 import ./helpers {
   buttons_on, click_after, click_twice, counts, in_hand, kind_of, name_in, open_flower, open_page,
-  play, status,
+  play, rack, status,
 }
 
 with test_tabs
@@ -104,6 +104,36 @@ test "both halves of a double click on Undo count" {
   play(tab, ["Dip in red", "Pinch to 6 points", "Dip in white", "Bundle 6 copies", "Around rod 2"])
   if each(false, true) { tab.double_click("Undo") } else { click_twice(tab, "Undo") }
   expect in_hand(tab) == "Your rod: yellow rod, coated red, pinched to 6 points"
+}
+
+test "a click counts again after half a second, and a key counts at once" {
+  tab = open_page()
+  open_flower(tab, "Daisy")
+  play(tab, ["Dip in white", "Dip in pink", "Dip in green", "Bundle 8 copies"])
+  click_twice(tab, "Cancel", apart: 499ms)
+  expect rack(tab) == (4, "4")
+  tab.press("enter")
+  expect rack(tab) == (3, "3")
+  play(tab, ["Bundle 8 copies"])
+  click_twice(tab, "Cancel", apart: 500ms)
+  expect rack(tab) == (2, "2")
+}
+
+test "a double click that begins on a cooling tool doesn't press the result" {
+  tab = open_page()
+  tab.set_frame_rate(20)
+  tab.resize(390, 800)
+  play(tab, ["Dip in white", "Dip in blue"])
+  place = tab.bounding_box(css("aside .ghost"))
+  play(tab, ["Make it again", "Dip in white"])
+  tab.click("Dip in blue")
+  tab.point_at(css("html"), place.x + 20.0, place.y + 10.0)
+  click_after(tab, 700ms)
+  expect not tab.is_visible("Flawless")
+  click_after(tab, 400ms)
+  expect tab.is_visible("Flawless")
+  click_after(tab, 1s)
+  expect counts(tab) == ["0", "4"]
 }
 
 test "another move ends the wait for a heart" {

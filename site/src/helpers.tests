@@ -33,8 +33,8 @@ pub fn click_twice(tab: BrowserTab, control: Str, apart: Duration = 150ms) {
   for pause in [1s, apart] { click_after(tab, pause) }
 }
 
-// The labels of the buttons that are enabled, with ", on" after those that are chosen. These are read
-// off the screen, so that a button that's added later gets pressed too.
+// The labels of the buttons that are enabled, with ", on" after those that are chosen. These are
+// read off the screen, so that a button that's added later gets pressed too.
 pub fn buttons_on(tab: BrowserTab) -> List<Text> {
   labels = tab.screen().split('[').list()[1..].map(rest => Text(rest.cut(']').0))
   labels.filter(label => not label.ends_with("disabled"))

@@ -1,7 +1,9 @@
 import json
 import random
 import test_tabs { BrowserTab, css, open_blank_tab }
-import ./helpers { buttons_on, counts, in_hand, kind_of, name_in, open_flower, open_still, play, rack, status }
+import ./helpers {
+  buttons_on, counts, in_hand, kind_of, name_in, open_flower, open_still, play, rack, status,
+}
 import ./rules/book
 
 with test_tabs

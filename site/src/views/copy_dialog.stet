@@ -1,5 +1,6 @@
 // The dialog where a finished rod is tried in another color. Nothing is saved until it's kept.
 import widgets/dialog
+import ../presses
 import ../rules/glass { Color }
 import ../rules/rack { Rack }
 import ../rules/recoloring { Recoloring }
@@ -26,7 +27,14 @@ pub view CopyDialog(name: Str, original: Rack, on.close) {
     on.close()
   }
 
-  <dialog.Dialog class="copier" aria-labelledby="copier-title" on.close={on.close()}>
+  <dialog.Dialog
+    class="copier"
+    aria-labelledby="copier-title"
+    on.close={on.close()}
+    on.pointerdown={presses.begin(event)}
+    on.pointercancel={presses.cancel()}
+    on.mousedown={presses.judge(event)}
+  >
     <h2 id="copier-title">"Copy {name}"</h2>
     <div class="preview">
       <Slice

@@ -113,6 +113,7 @@ view Corrections() {
   <div class="corrections">
     <button
       class.hinted={workshop.bench.hint() is some(:go_back(_))}
+      data-job={if workshop.bench.cleared is none { "step back" } else { "bring back" }}
       disabled={not workshop.bench.can_undo()}
       on.click={workshop.undo()}
     >
