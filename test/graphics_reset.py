@@ -5,15 +5,20 @@ import sys, time
 sys.dont_write_bytecode = True
 from chromium import expect, open_tab
 
-ACCELERATED = ["--enable-gpu", "--use-gl=angle", "--use-angle=swiftshader", "--ignore-gpu-blocklist"]
+ACCELERATED = [
+    "--enable-gpu", "--use-gl=angle", "--use-angle=swiftshader", "--ignore-gpu-blocklist",
+    "--disable-gpu-process-crash-limit",
+]
 
-# Every canvas on the page, shrunk to 48 pixels a side.
-PICTURES = """[...document.querySelectorAll("canvas")].map(canvas => {
+SHRUNK = """picture => {
   const pen = new OffscreenCanvas(48, 48).getContext("2d", { willReadFrequently: true });
   pen.imageSmoothingQuality = "high";
-  pen.drawImage(canvas, 0, 0, 48, 48);
+  pen.drawImage(picture, 0, 0, 48, 48);
   return [...pen.getImageData(0, 0, 48, 48).data];
-})"""
+}"""
+
+# These are found on the page, so that a canvas that's added later is compared too.
+PICTURES = f'[...document.querySelectorAll("canvas")].map({SHRUNK})'
 
 
 def reset_graphics(tab):
@@ -52,7 +57,53 @@ def the_bench(tab):
     expect(tab.work(), ["Daisy", "1", "Your rod: yellow rod, coated white"])
 
 
-for case in [the_bench]:
+def a_zoomed_target_and_a_waiting_bundle(tab):
+    tab.play("Pattern book", "Daisy", "Dip in white", "Zoom in", "Bundle 8 copies")
+    tab.wait_until("target.width > 880")
+    expect_all_back(tab, "a zoomed target")
+
+
+def the_other_screens(tab):
+    tab.play("Dip in white", "Dip in blue", "Pattern book", "Daisy", "Dip in white")
+    tab.play("Bundle 8 copies", "Around rod 1", "Dip in green", "Pattern book")
+    expect_all_back(tab, "the book")
+    tab.play("Free bench")
+    expect_all_back(tab, "the free bench")
+    tab.play("Paperweight", "Copy in another color", "Copy Daisy", "Change green", "To red")
+    expect_all_back(tab, "a copy's preview, the tray and a still paperweight")
+
+
+def reds_in(picture):
+    return sum(r > 150 and g < 90 and b < 90 for r, g, b in zip(*[picture[at::4] for at in range(3)]))
+
+
+def saved_picture(tab):
+    tab.value("""saved = null;
+      URL.createObjectURL = file => { saved = file; return "" };
+      HTMLAnchorElement.prototype.click = () => {}""")
+    tab.play("Save a picture")
+    tab.wait_until("saved")
+    return tab.value(f"createImageBitmap(saved).then({SHRUNK})")
+
+
+# Only Bullseye's core is red.
+def a_turning_paperweight_and_its_picture(tab):
+    tab.play("Dip in white", "Dip in blue", "Paperweight")
+    picture = saved_picture(tab)
+    reset_graphics(tab)
+    assert reds_in(picture) > 0 and look_alike([saved_picture(tab)], [picture])
+
+    tab.play("Keep turning")
+    reset_graphics(tab)
+    expect_soon("a turning paperweight", lambda: all(map(reds_in, tab.value(PICTURES))))
+
+
+for case in [
+    the_bench,
+    a_zoomed_target_and_a_waiting_bundle,
+    the_other_screens,
+    a_turning_paperweight_and_its_picture,
+]:
     with open_tab(*ACCELERATED) as tab:
         tab.resize(1000, 700)
         tab.reduce_motion()
