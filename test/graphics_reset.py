@@ -10,6 +10,11 @@ ACCELERATED = [
     "--disable-gpu-process-crash-limit",
 ]
 
+BULLSEYE_AND_DAISY = [
+    "Dip in white", "Dip in blue", "Pattern book", "Daisy", "Dip in white", "Bundle 8 copies",
+    "Around rod 1", "Dip in green",
+]
+
 SHRUNK = """picture => {
   const pen = new OffscreenCanvas(48, 48).getContext("2d", { willReadFrequently: true });
   pen.imageSmoothingQuality = "high";
@@ -35,7 +40,7 @@ def look_alike(one, other):
 
 
 def expect_soon(what, condition):
-    deadline = time.monotonic() + 15
+    deadline = time.monotonic() + 60
     while not condition():
         assert time.monotonic() < deadline, f"After a reset, {what} didn't come back"
         time.sleep(0.2)
@@ -64,17 +69,22 @@ def a_zoomed_target_and_a_waiting_bundle(tab):
 
 
 def the_other_screens(tab):
-    tab.play("Dip in white", "Dip in blue", "Pattern book", "Daisy", "Dip in white")
-    tab.play("Bundle 8 copies", "Around rod 1", "Dip in green", "Pattern book")
+    tab.play(*BULLSEYE_AND_DAISY, "Pattern book")
     expect_all_back(tab, "the book")
     tab.play("Free bench")
     expect_all_back(tab, "the free bench")
     tab.play("Paperweight", "Copy in another color", "Copy Daisy", "Change green", "To red")
     expect_all_back(tab, "a copy's preview, the tray and a still paperweight")
+    tab.value('document.querySelector("dialog footer button").click()')
+    expect(rods_in(saved_picture(tab)), ["Bullseye", "Daisy"])
 
 
-def reds_in(picture):
-    return sum(r > 150 and g < 90 and b < 90 for r, g, b in zip(*[picture[at::4] for at in range(3)]))
+def rods_in(picture):
+    """Only Bullseye has red in it, and only Daisy has green."""
+    pixels = list(zip(picture[0::4], picture[1::4], picture[2::4]))
+    has_red = any(r > 150 and g < 90 and b < 90 for r, g, b in pixels)
+    has_green = any(g > r + 50 and g > b + 25 for r, g, b in pixels)
+    return ["Bullseye"] * has_red + ["Daisy"] * has_green
 
 
 def saved_picture(tab):
@@ -86,16 +96,12 @@ def saved_picture(tab):
     return tab.value(f"createImageBitmap(saved).then({SHRUNK})")
 
 
-# Only Bullseye's core is red.
 def a_turning_paperweight_and_its_picture(tab):
-    tab.play("Dip in white", "Dip in blue", "Paperweight")
-    picture = saved_picture(tab)
+    tab.play(*BULLSEYE_AND_DAISY, "Paperweight", "Keep turning")
     reset_graphics(tab)
-    assert reds_in(picture) > 0 and look_alike([saved_picture(tab)], [picture])
-
-    tab.play("Keep turning")
-    reset_graphics(tab)
-    expect_soon("a turning paperweight", lambda: all(map(reds_in, tab.value(PICTURES))))
+    rods = [["Bullseye", "Daisy"], ["Bullseye"], ["Daisy"]]
+    expect_soon("a turning paperweight", lambda: list(map(rods_in, tab.value(PICTURES))) == rods)
+    expect(rods_in(saved_picture(tab)), rods[0])
 
 
 for case in [

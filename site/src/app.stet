@@ -1,6 +1,7 @@
 import widgets/shortcuts
 import widgets/tabs
 import widgets/tooltips
+import ./canvases
 import ./presses
 import ./screens { Screen }
 import ./views/gallery { Gallery }
@@ -29,7 +30,10 @@ view Page() {
   <div
     class="page"
     on.keydown={hear(event)}
-    on.mount={presses.listen()}
+    on.mount={
+      presses.listen()
+      canvases.listen()
+    }
     on.pointerdown={presses.begin(event)}
     on.pointercancel={presses.cancel()}
     on.mousedown={presses.judge(event)}

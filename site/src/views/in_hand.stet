@@ -1,6 +1,7 @@
 // The rod that's being worked. It shows each move as it happens, and a bundle before its heart is
 // in.
 import browser
+import ../canvases
 import ../motion
 import ../paint/section { Step }
 import ../paint/slice
@@ -15,7 +16,15 @@ pub view InHand(final_turn: F64) {
     <div class="glow" style.opacity={motion.heat}></div>
     <canvas
       id="in-hand"
-      key={(copy @rod, workshop.cut, workshop.tried_heart, workshop.bench.is_matched())}
+      key={
+        (
+          copy @rod,
+          workshop.cut,
+          workshop.tried_heart,
+          workshop.bench.is_matched(),
+          canvases.resets,
+        )
+      }
       width="880"
       height="880"
       role="img"

@@ -1,5 +1,6 @@
 // The canvases that show a rod.
 import browser
+import ../canvases
 import ../paint/section
 import ../paint/slice
 import ../paint/sprite
@@ -9,7 +10,7 @@ import ../rules/rod { Rod }
 // at.
 pub view Slice(rod: Rod, pixels: Int, turn: F64 = 0.0, ...canvas) {
   <canvas
-    key={(copy rod, pixels, turn.bits())}
+    key={(copy rod, pixels, turn.bits(), canvases.resets)}
     width={pixels}
     height={pixels}
     on.mount={paint_slice(element, rod, turn)}

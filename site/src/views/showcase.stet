@@ -2,6 +2,7 @@
 import browser
 import icons { Icon }
 import extra/gestures
+import ../canvases
 import ../motion
 import ../paint/design { Design }
 import ../paint/dome { Pose }
@@ -50,7 +51,7 @@ pub view Showcase(rods: [Rod], design: Design) {
   >
     <canvas
       id="paperweight"
-      key={(rods.list(), design)}
+      key={(rods.list(), design, canvases.resets)}
       on.mount={await follow_pose(element, Paperweight(rods, design))}
     ></canvas>
   </div>
