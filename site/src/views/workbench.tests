@@ -1,5 +1,5 @@
 import test_tabs { BrowserTab, css }
-import ../helpers { open_flower, open_still, rack }
+import ../helpers { buttons_on, name_in, open_flower, open_still, rack }
 import ../rules/glass { Color }
 
 with test_tabs
@@ -12,10 +12,20 @@ fn fill_the_rack(tab: BrowserTab) {
   }
 }
 
+// Both slices are whole, and at least 120 pixels wide.
+fn expect_slices_in_view(tab: BrowserTab, width: Int, height: Int) {
+  for slice in [".target canvas", "#in-hand"] {
+    box = tab.bounding_box(css(slice))
+    expect 0.0 <= box.y and box.y + box.height <= F64(height)
+    expect 0.0 <= box.x and box.x + box.width <= F64(width) and box.width >= 120.0
+  }
+}
+
 // The control is on the screen, below the two slices and the line under them, which are all whole.
-fn expect_in_view(tab: BrowserTab, control: Str) {
+fn expect_in_view(tab: BrowserTab, control: Str, width: Int = 390, height: Int = 800) {
+  expect_slices_in_view(tab, width, height)
   box = tab.bounding_box(css(control))
-  expect box.y + box.height <= 801.0
+  expect box.y + box.height <= F64(height) + 1.0
   for above in [".target canvas", "#in-hand", ".slices > [role=status]"] {
     shown = tab.bounding_box(css(above))
     expect 0.0 <= shown.y and shown.y + shown.height <= box.y and shown.height > 20.0
@@ -45,4 +55,25 @@ test "on a phone the slices stay in view at every tool and Undo, even with a ful
   expect rack(tab) == (22, "22") and not tab.overflows_horizontally(css("html"))
   tab.focus("Undo")
   expect_in_view(tab, ":focus")
+}
+
+test "on a short phone the slices stay in view at each fresh rod, each tool and Hint" {
+  set_time_limit(4m)
+  (width, height) = each((375, 553), (360, 560), (320, 480))
+  tab = open_still()
+  tab.resize(width, height)
+  open_flower(tab, "Bouquet")
+  tab.click("Dip in red")
+  for name in buttons_on(tab).map(name_in) {
+    if not ["Take up a", "Dip", "Pinch", "Bundle", "Hint"].any(kind => name.starts_with(kind)) {
+      continue
+    }
+
+    tab.focus(name)
+    expect_in_view(tab, ":focus", width: width, height: height)
+  }
+
+  tab.click("Hint")
+  expect tab.is_disabled("Hint")
+  expect_slices_in_view(tab, width, height)
 }
