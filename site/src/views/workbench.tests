@@ -77,3 +77,45 @@ test "on a short phone the slices stay in view at each fresh rod, each tool and 
   expect tab.is_disabled("Hint")
   expect_slices_in_view(tab, width, height)
 }
+
+// These are the corners of the range of upright phones, and each side of where the styles change.
+const phones = [(320, 480), (360, 480), (479, 480), (320, 599), (598, 599), (320, 600), (599, 600)]
+
+test "on any upright phone the slices stay whole, and whatever has the focus shows below them" {
+  set_time_limit(8m)
+  tab = open_still()
+  open_flower(tab, each("Bouquet", "Free bench"))
+  fill_the_rack(tab)
+  for (width, height) in phones {
+    tab.resize(width, height)
+
+    // This makes a rod again, which gives the line under the slices one of its longest remarks.
+    for button in ["Take up rod 8", "Dip in red"] { tab.press_in(button, "enter") }
+    for distance in [5000.0, -5000.0] {
+      tab.scroll_by(css("#in-hand"), 0.0, distance)
+      expect_slices_in_view(tab, width, height)
+    }
+
+    rows = ["Take up rod 1", "Take up rod 21", "Take up a fresh red rod", "Dip in red"]
+    stops = rows[..] + ["Pinch to 5 points", "Bundle 5 copies", "Undo"]
+    for button in stops + stops.reversed() {
+      tab.focus(button)
+      expect_in_view(tab, ":focus", width: width, height: height)
+    }
+
+    tab.press_in("Bundle 5 copies", "enter")
+    expect_in_view(tab, "#rack", width: width, height: height)
+    tab.press("escape")
+    expect not tab.overflows_horizontally(css("html"))
+  }
+}
+
+test "the longest heading leaves both slices whole on the shortest phones" {
+  set_time_limit(2m)
+  tab = open_still()
+  open_flower(tab, book.levels.max_by(level => level.note.size)?.name else "")
+  for (width, height) in phones {
+    tab.resize(width, height)
+    expect_slices_in_view(tab, width, height)
+  }
+}
