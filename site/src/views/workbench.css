@@ -1,4 +1,5 @@
 .workbench {
+  --widest-slice: max(250px, 100dvh - 370px);
   display: grid;
   grid-template:
     "heading heading counts" auto
@@ -23,7 +24,7 @@ dd { margin: 0; font: 2.3rem/1.15 var(--font-heading); font-variant-numeric: lin
 
 figure {
   justify-self: center;
-  width: min(100%, max(250px, 100dvh - 370px));
+  width: min(100%, var(--widest-slice));
   margin: 0;
 }
 
@@ -69,8 +70,13 @@ aside {
   aside { gap: 10px; padding: 0; border: 0; background: none }
 }
 
+/* On a short phone, the slices leave room for the rack and the tools. */
+@media (480px <= height < 600px) and (orientation: portrait) {
+  .workbench { --widest-slice: 32dvh }
+}
+
 /* A phone that's on its side has no room to hold the slices still. */
-@media (width < 900px) and (height >= 600px) {
+@media (width < 900px) and (height >= 600px), (480px <= height < 600px) and (orientation: portrait) {
   .slices {
     position: sticky;
     top: 0;
@@ -81,6 +87,6 @@ aside {
     box-shadow: 0 0 6px 2px #1f1823;
   }
 
-  /* Whatever gets the focus comes out from under the slices. */
-  :is(.rack, aside) :global(:is(ol, button)) { scroll-margin-top: calc(min(50vw, max(250px, 100dvh - 370px)) + 110px) }
+  /* Whatever gets the focus comes out from under the slices, their captions and three lines of text. */
+  :is(.rack, aside) :global(:is(ol, button)) { scroll-margin-top: calc(min(50vw - 16px, var(--widest-slice)) + 150px) }
 }

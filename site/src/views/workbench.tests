@@ -22,7 +22,7 @@ fn expect_slices_in_view(tab: BrowserTab, width: Int, height: Int) {
 }
 
 // The control is on the screen, below the two slices and the line under them, which are all whole.
-fn expect_in_view(tab: BrowserTab, control: Str, width: Int = 390, height: Int = 800) {
+fn expect_in_view(tab: BrowserTab, control: Str, width: Int, height: Int) {
   expect_slices_in_view(tab, width, height)
   box = tab.bounding_box(css(control))
   expect box.y + box.height <= F64(height) + 1.0
@@ -34,27 +34,28 @@ fn expect_in_view(tab: BrowserTab, control: Str, width: Int = 390, height: Int =
 
 test "on a phone the slices stay in view at every tool and Undo, even with a full rack" {
   set_time_limit(4m)
+  (width, height) = each((390, 800), (320, 480))
   tab = open_still()
-  tab.resize(390, 800)
+  tab.resize(width, height)
   open_flower(tab, each("Bouquet", "Free bench"))
   fill_the_rack(tab)
   tab.focus("Undo")
-  expect_in_view(tab, ":focus")
+  expect_in_view(tab, ":focus", width, height)
 
   // This goes back up through the 18 tools, the 8 fresh rods and the rack.
   for _ in 0..18 + 8 + 21 {
     tab.press("shift+tab")
-    expect_in_view(tab, ":focus")
+    expect_in_view(tab, ":focus", width, height)
   }
 
   expect tab.is_focused("Take up rod 1")
   tab.focus("Undo")
   tab.click("Bundle 12 copies")
-  expect_in_view(tab, "#rack")
+  expect_in_view(tab, "#rack", width, height)
   tab.click("Around rod 1")
   expect rack(tab) == (22, "22") and not tab.overflows_horizontally(css("html"))
   tab.focus("Undo")
-  expect_in_view(tab, ":focus")
+  expect_in_view(tab, ":focus", width, height)
 }
 
 test "on a short phone the slices stay in view at each fresh rod, each tool and Hint" {
@@ -70,7 +71,7 @@ test "on a short phone the slices stay in view at each fresh rod, each tool and 
     }
 
     tab.focus(name)
-    expect_in_view(tab, ":focus", width: width, height: height)
+    expect_in_view(tab, ":focus", width, height)
   }
 
   tab.click("Hint")
@@ -90,7 +91,7 @@ test "on any upright phone the slices stay whole, and whatever has the focus sho
     tab.resize(width, height)
 
     // This makes a rod again, which gives the line under the slices one of its longest remarks.
-    for button in ["Take up rod 8", "Dip in red"] { tab.press_in(button, "enter") }
+    for button in ["Take up rod 9", "Dip in white"] { tab.press_in(button, "enter") }
     for distance in [5000.0, -5000.0] {
       tab.scroll_by(css("#in-hand"), 0.0, distance)
       expect_slices_in_view(tab, width, height)
@@ -100,11 +101,11 @@ test "on any upright phone the slices stay whole, and whatever has the focus sho
     stops = rows[..] + ["Pinch to 5 points", "Bundle 5 copies", "Undo"]
     for button in stops + stops.reversed() {
       tab.focus(button)
-      expect_in_view(tab, ":focus", width: width, height: height)
+      expect_in_view(tab, ":focus", width, height)
     }
 
     tab.press_in("Bundle 5 copies", "enter")
-    expect_in_view(tab, "#rack", width: width, height: height)
+    expect_in_view(tab, "#rack", width, height)
     tab.press("escape")
     expect not tab.overflows_horizontally(css("html"))
   }
