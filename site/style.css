@@ -72,6 +72,28 @@ legend small {
 .pot[aria-pressed="true"]:focus-visible { outline-offset: 6px }
 .hinted:focus-visible { outline: 3px solid #ffe08a }
 
+.notices {
+  position: fixed;
+  inset: auto 16px 16px;
+  z-index: 2;
+  width: fit-content;
+  margin-inline: auto;
+}
+
+.notices > div > div {
+  display: flex;
+  gap: 16px;
+  align-items: center;
+  justify-content: space-between;
+  margin-top: 8px;
+  padding: 10px 16px;
+  border-radius: var(--radius);
+  background: var(--foreground);
+  color: var(--background);
+}
+
+.notices button { flex: none; padding: 0; background: none; color: inherit; text-decoration: underline }
+
 .eyebrow {
   font-size: 0.72rem;
   letter-spacing: 0.14em;

@@ -98,11 +98,25 @@ def a_copy_takes_no_other_rod_out(tab):
     expect(tab.value('document.querySelectorAll(".tray [aria-pressed=true]").length'), 43)
 
 
+def dismissing_a_notice_presses_nothing_under_it(tab):
+    tab.value('Storage.prototype.setItem = () => { throw new DOMException("", "QuotaExceededError") }')
+    tab.play("Pattern book", "Free bench", "Dip in red")
+    pot_x, pots_y = tab.middle("Dip in aqua")
+    place = (pot_x, tab.middle("Dismiss")[1])
+    tab.value(f"scrollBy(0, {pots_y - place[1]})")
+    there = 'document.elementFromPoint(%f, %f).closest("button").textContent' % place
+    expect(tab.value(there), "Dismiss")
+    slow_down(tab, 6)
+    tap(tab, place, place)
+    expect([tab.value(there), tab.work()[2]], ["Aqua", "Your rod: yellow rod, coated red"])
+
+
 for case in [
     a_flower_opens_with_its_moves,
     taps_on_what_was_offered_all_count,
     the_target_is_only_enlarged_by_two_taps_of_its_own,
     a_copy_takes_no_other_rod_out,
+    dismissing_a_notice_presses_nothing_under_it,
 ]:
     with open_tab() as tab:
         tab.resize(390, 800, is_phone=True)

@@ -1,3 +1,4 @@
+import notices { Notices }
 import widgets/shortcuts
 import widgets/tabs
 import widgets/tooltips
@@ -59,6 +60,8 @@ view Page() {
         }
       </tabs.Panel>
     </main>
+    // These are drawn here, and not by Stet, so that the handlers above hear a press on Dismiss.
+    <div class="notices"><Notices/><Notices status/></div>
     <tooltips.Tooltips/>
   </div>
 }
