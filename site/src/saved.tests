@@ -26,6 +26,22 @@ test "an attempt outlasts a reload, with its count and the hint that was paid fo
   expect status(tab) == "Hint: dip it in blue."
 }
 
+test "a rack is saved as exactly this text, before Start over and after it" {
+  tab = open_still()
+  open_flower(tab, "Free bench")
+  play(tab, ["Dip in red", "Take up rod 1", "Pinch to 5 points", "Take up a fresh white rod"])
+  play(tab, ["Bundle 6 copies", "Around rod 2", "Take up rod 3"])
+  moves = `"moves":[{"dip":"red"},{"branch":[0,{"pinch":5}]},{"fresh":"white"},{"bundle":[6,1]}]`
+  expect tab.stored(:local, "shelf")
+    == `{"flowers":{},"free":{"core":"yellow",` + moves + `,"spent":3,"has_hint":false,"held":2}}`
+  tab.click("Start over")
+  expect tab.stored(:local, "shelf")
+    == `{"flowers":{},"free":{"core":"yellow","moves":[],"spent":0,"has_hint":false,`
+      + `"cleared":{"core":"yellow",`
+      + moves
+      + `,"held":2}}}`
+}
+
 fn bench_buttons(tab: BrowserTab) -> List<Text> {
   elsewhere = ["Bench", "Pattern book", "Paperweight", "Zoom", "Keep turning"]
   buttons_on(tab).filter(label => not elsewhere.any(name => label.starts_with(name)))

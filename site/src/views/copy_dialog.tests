@@ -321,3 +321,25 @@ test "two tabs that copy at once lose nothing, even if one can't save at first" 
 
   expect rods(one) == expected and rods(other) == expected
 }
+
+test "a flower that's matched after a copy made its rod is scored, and the rod keeps its name" {
+  set_time_limit(2m)
+  tab = open_still()
+  open_flower(tab, "Free bench")
+  play(tab, ["Start from red", "Dip in white", "Dip in green", "Set it in the paperweight"])
+  tab.click("Paperweight")
+  keep_copy(tab, "My flower 1", "green", "blue")
+  tab.click("My flower 2")
+  open_flower(tab, "Bullseye")
+  play(tab, ["Dip in white", "Dip in blue", "Pattern book"])
+  expect tab.texts(css("main li:first-child :is(strong, small)"))
+    == ["Bullseye", "Best 2 · 4 to beat"]
+  expect tab.attribute(css("main li:first-child .stars"), "aria-label") == "3 of 3 stars"
+
+  first = "My flower 1: red rod, coated white, coated green"
+  second = "My flower 2: red rod, coated white, coated blue"
+  tab.click("Paperweight")
+  expect rods(tab) == [first, "{second} (out)"]
+  play(tab, ["Bench", "See it in the paperweight"])
+  expect rods(tab) == [first, second] and tab.count(css(".tray button")) == 2
+}

@@ -95,6 +95,32 @@ test "Rearrange brings each rod to the middle in turn" {
   expect glass_in_middle(tab) == "yellow"
 }
 
+// The pattern and the ground that are chosen.
+fn choices(tab: BrowserTab) -> (List<Text>, Text?) {
+  ground = tab.attribute(css(".grounds [aria-pressed=true]"), "aria-label")
+  (tab.texts(css(".segmented [aria-pressed=true]")), ground)
+}
+
+test "the design outlasts a reload, and one that can't be read is set aside at the next save" {
+  set_time_limit(2m)
+  tab = open_with_two_rods()
+  play(tab, ["Circlets", "Rearrange", "Green ground"])
+  tab.reload()
+  tab.click("Paperweight")
+  expect choices(tab) == (["Circlets"], "Green ground") and glass_in_middle(tab) == "red"
+  expect tab.stored(:local, "design") == `{"pattern":"circlets","ground":"green","shift":1}`
+
+  spiral = `{"pattern":"spiral","ground":"green","shift":1}`
+  tab.store(:local, "design", spiral)
+  tab.reload()
+  tab.click("Paperweight")
+  expect choices(tab) == (["Rings"], "Blue ground")
+  expect tab.count(css(".tray [aria-pressed=true]")) == 2
+  tab.click("Red ground")
+  expect tab.stored(:local, "design") == `{"pattern":"rings","ground":"red","shift":0}`
+  expect tab.stored(:local, "design.unread") == spiral
+}
+
 test "each pattern looks different" {
   tab = open_with_two_rods()
   var looks = Set<List<Int>>()
@@ -168,6 +194,32 @@ test "a rod that was taken out is in the paperweight when the player asks to see
   play(tab, ["Dip in white", "Dip in blue", "Paperweight", "Bullseye", "Bench", "Make it again"])
   play(tab, ["Dip in white", "Dip in blue", "See it in the paperweight"])
   expect tab.is_visible("It holds slices of 1 rod.") and glass_in_middle(tab) == "red"
+}
+
+// The names of the rods, in the order that the tray shows them.
+fn tray_order(tab: BrowserTab) -> List<Text> {
+  List.filled_by(tab.count(css(".tray button")), place => {
+    tab.attribute(css(".tray button:nth-child({place + 1})"), "aria-label") else ""
+  })
+}
+
+test "a rod that's pressed goes back in its own place, and one that's asked for as the newest" {
+  set_time_limit(2m)
+  tab = open_with_two_rods()
+  open_flower(tab, "Daisy")
+  play(tab, ["Dip in white", "Bundle 8 copies", "Around rod 1", "Dip in green"])
+  play(tab, ["Paperweight", "Bullseye"])
+  expect tab.count(css(".tray [aria-pressed=true]")) == 2
+  if each("pressed", "asked for") == "pressed" {
+    tab.click("Bullseye")
+    expect tray_order(tab) == ["Bullseye", "Periwinkle", "Daisy"]
+  } else {
+    open_flower(tab, "Bullseye")
+    play(tab, ["Dip in white", "Dip in blue", "See it in the paperweight"])
+    expect tray_order(tab) == ["Periwinkle", "Daisy", "Bullseye"]
+  }
+
+  expect tab.count(css(".tray [aria-pressed=true]")) == 3
 }
 
 type Past = never_made | in_it | taken_out | crowded_out | taken_and_crowded_out

@@ -203,6 +203,21 @@ test "every matched wildflower is listed once with its own best, and opens, whic
   expect tab.texts(css("h2")) == ["Wildflower {first_unmatched}"]
 }
 
+test "a wildflower that repeats an earlier one has the same target, and a score of its own" {
+  tab = open_still()
+  tab.store(:local, "scores", `{"best":{"Wildflower 717":9,"Wildflower 807":8}}`)
+  tab.click("Pattern book")
+  expect matched_wildflowers(tab)
+    == ["Wildflower 807: Best 8 · 8 to beat", "Wildflower 717: Best 9 · 8 to beat"]
+  for name in ["Wildflower 717", "Wildflower 807"] {
+    open_flower(tab, name)
+    expect tab.texts(css("h2")) == [name]
+    expect tab.attribute(css("#target"), "aria-label")
+      == "Target: white rod, coated red, 4 of these around (white rod), coated blue, 8 of these "
+        + "around (white rod, coated red, 4 of these around (white rod)), coated green, coated aqua"
+  }
+}
+
 test "with 500 wildflowers matched, the book paints only a page of them, and fits a small phone" {
   set_time_limit(2m)
   best = Map.of(List.filled_by(500, at => at + 1), number => ("Wildflower {number}", 9))

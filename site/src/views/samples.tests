@@ -160,3 +160,15 @@ test "a hint says to undo only once the missing parts don't fit, and a full rack
   expect status(tab)
     == "Took up a fresh white rod, as rod 16. The rack has all its 14 steps, so undo to make room."
 }
+
+test "a dip melts into an older rod too, and the Undo after it only takes up the newest" {
+  tab = open_still()
+  open_flower(tab, "Marguerite")
+  play(tab, ["Dip in red", "Take up rod 1"])
+  expect status(tab) == "Took up rod 1."
+  tab.click("Dip in yellow")
+  expect status(tab) == "More yellow on yellow is still one layer." and counts(tab) == ["2", "5"]
+  tab.click("Undo")
+  expect status(tab) == "Back to rod 2." and counts(tab) == ["2", "5"]
+  expect in_hand(tab) == "Your rod: yellow rod, coated red"
+}
