@@ -1,14 +1,15 @@
 // What the browser keeps between visits.
 import json
 import storage
-import ./paint/design as designs { Design }
-import ./paint/seating { Pattern }
+import ./paint/design { Design }
+import ./paint/layout { Pattern }
 import ./rules/bench { Bench }
 import ./rules/glass { Color }
 import ./rules/rack { Rack }
 import ./rules/recoloring { Recoloring }
 import ./rules/salvage
 import ./rules/scores { Scores }
+import ./rules/seats
 import ./rules/shelf { Shelf }
 import ./rules/tray { Cane, Tray }
 import ./saver { saver }
@@ -41,8 +42,8 @@ pub live scores = @score_slot.value
 pub live tray = @tray_slot.value
 pub live shelf = @shelf_slot.value
 pub live design = @design_slot.value
-pub live paperweight_rods = @design.arrange(@tray.set_rods())
-pub live seated = designs.seated(@tray)
+pub live paperweight_rods = @design.arrange(@tray)
+pub live seat_marks = seats.marks(@tray)
 
 pub fn record_match(bench: Bench) {
   // No caller can put an unfinished rod in the tray under a flower's name.
@@ -59,16 +60,14 @@ pub fn shelve(before: Bench, after: Bench) {
 
 pub fn keep_own(rack: Rack) { @tray_saver.change(Tray.keep_own(_, rack)) }
 
-pub fn bring_in(rack: Rack) { @tray_saver.change(Design.bring_in(@design, _, rack)) }
+pub fn ask_for_seat(rack: Rack) { @tray_saver.change(seats.ask_for(_, rack)) }
 
 pub fn keep_copy(original: Rack, change: Recoloring) {
-  @tray_saver.change(Design.keep_copy(@design, _, original, change))
+  @tray_saver.change(seats.keep_copy(_, original, change))
 }
 
-pub fn set_seat(cane: Cane, has_seat: Bool) { @tray_saver.change(seat_cane(_, cane, has_seat)) }
-
-fn seat_cane(edit tray: Tray, cane: Cane, has_seat: Bool) {
-  designs.set_seat(edit tray, tray.place_of(cane) else return, has_seat)
+pub fn switch_seat(cane: Cane, has_seat: Bool) {
+  @tray_saver.change(seats.switch(_, cane, has_seat))
 }
 
 pub fn set_pattern(pattern: Pattern) { @design_saver.change(Design.set_pattern(_, pattern)) }

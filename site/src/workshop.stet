@@ -137,12 +137,12 @@ pub fn choose_core(color: Color) {
 pub fn keep() {
   if not @can_keep { return }
   saved.keep_own(@bench.rack)
-  saved.bring_in(@bench.rack)
+  saved.ask_for_seat(@bench.rack)
   @remark = "Sliced, and set in your paperweight. There's plenty left to work further."
 }
 
 pub fn see_in_paperweight() {
-  saved.bring_in(@bench.rack)
+  saved.ask_for_seat(@bench.rack)
   screens.show(:paperweight)
 }
 

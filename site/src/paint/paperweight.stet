@@ -6,8 +6,8 @@ import ../rules/rod { Rod }
 import ./design { Design }
 import ./dome { Pose }
 import ./globe
+import ./layout { Placement }
 import ./point { Point }
-import ./seating { Seat }
 import ./section
 import ./sprite { Pen, Sprite, tint }
 
@@ -21,11 +21,11 @@ const stub_height = 0.08
 // The cut end of a rod, and its shape in shade, which is stacked up to make its side.
 data Stub { face: Sprite, side: Sprite }
 
-pub type Paperweight { stubs: List<Stub>, seats: List<Seat>, ground: Color }
+pub type Paperweight { stubs: List<Stub>, placements: List<Placement>, ground: Color }
 
 pub fn Paperweight.new(rods: [Rod], design: Design) -> Paperweight {
-  seats = seating.seats(design.pattern, rods.size)
-  Paperweight { stubs: rods.map(stub_of), seats, ground: design.ground }
+  placements = layout.placements(design.pattern, rods.size)
+  Paperweight { stubs: rods.map(stub_of), placements, ground: design.ground }
 }
 
 fn stub_of(rod: Rod) -> Stub {
@@ -44,14 +44,14 @@ pub fn Paperweight.paint(self, pen: Pen, pose: Pose) {
   globe.paint_back(pen, @ground)
 
   // The stubs just over the skyline stick up from behind the cushion.
-  far_to_near = @seats.sorted_by(seat => pose.facing(seat.spot.at))
-  for seat in far_to_near {
-    if -0.2 < pose.facing(seat.spot.at) < 0.0 { @paint_stub(pen, pose, seat) }
+  far_to_near = @placements.sorted_by(placement => pose.facing(placement.spot.at))
+  for placement in far_to_near {
+    if -0.2 < pose.facing(placement.spot.at) < 0.0 { @paint_stub(pen, pose, placement) }
   }
 
   paint_cushion(pen, pose, @ground)
-  for seat in far_to_near {
-    if pose.facing(seat.spot.at) >= 0.0 { @paint_stub(pen, pose, seat) }
+  for placement in far_to_near {
+    if pose.facing(placement.spot.at) >= 0.0 { @paint_stub(pen, pose, placement) }
   }
 
   globe.paint_front(pen)
@@ -96,24 +96,26 @@ fn trace_thread(pen: Pen, pose: Pose, start: F64, twist: F64) {
   }
 }
 
-fn Paperweight.paint_stub(self, pen: Pen, pose: Pose, seat: Seat) {
-  stub = @stubs[seat.rod]
+fn Paperweight.paint_stub(self, pen: Pen, pose: Pose, placement: Placement) {
+  stub = @stubs[placement.rod]
 
   // The more of its side that shows, the more layers it takes to look solid.
-  side = pose.project(seat.spot.at, stub_height) - pose.project(seat.spot.at, 0.0)
+  side = pose.project(placement.spot.at, stub_height) - pose.project(placement.spot.at, 0.0)
   layers = (side.length() / 0.006).to_int_clamped(1, 8)
   for layer in 0..layers {
-    stamp_on_cushion(pen, pose, seat, stub.side, stub_height * F64(layer) / F64(layers))
+    stamp_on_cushion(pen, pose, placement, stub.side, stub_height * F64(layer) / F64(layers))
   }
 
-  if pose.facing(seat.spot.at) >= 0.0 { stamp_on_cushion(pen, pose, seat, stub.face, stub_height) }
+  if pose.facing(placement.spot.at) >= 0.0 {
+    stamp_on_cushion(pen, pose, placement, stub.face, stub_height)
+  }
 }
 
 // A slice is small enough to be drawn flat, between the places where its four sides are seen. Its
 // top points away from the middle, so that a ring of one rod is symmetric.
-fn stamp_on_cushion(pen: Pen, pose: Pose, seat: Seat, sprite: Sprite, lift: F64) {
-  middle = seat.spot.at
-  up = Point.toward(middle.x.atan2(-middle.y)) * seat.spot.radius
+fn stamp_on_cushion(pen: Pen, pose: Pose, placement: Placement, sprite: Sprite, lift: F64) {
+  middle = placement.spot.at
+  up = Point.toward(middle.x.atan2(-middle.y)) * placement.spot.radius
   right = up.turned(tau / 4.0)
   across = (pose.project(middle + right, lift) - pose.project(middle - right, lift)) / 2.0
   down = (pose.project(middle - up, lift) - pose.project(middle + up, lift)) / 2.0

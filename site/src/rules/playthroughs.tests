@@ -5,6 +5,7 @@ import random { Rng }
 import ./book
 import ./hint { Hint }
 import ./rack { Move }
+import ./seats
 import ./tray { Tray }
 
 // `source` is empty for a plain rod.
@@ -94,7 +95,7 @@ test "the free bench agrees with the model, and whatever it holds is saved and k
     kept.add(model.in_hand)
   }
 
-  expect tray.set_rods().reversed().map(rod => rod.description()) == kept.keys()
+  expect seats.candidates(tray).reversed().map(rod => rod.description()) == kept.keys()
 }
 
 // Whether these rods and the target's missing parts fit in 14 steps.

@@ -1,32 +1,17 @@
 import ./book
-
-fn dipped(core: Color, coat: Color) -> Rack {
-  recipe.replay(core, [:dip(coat)]) else panic("a dip can be made")
-}
-
-test "the paperweight gets each rod that's set once, newest first" {
-  var tray = Tray {}
-  for rack in [
-    dipped(:red, :white), dipped(:blue, :white), dipped(:red, :pink), dipped(:red, :white),
-  ] {
-    tray.keep("Test", rack)
-  }
-
-  tray.set(1, false)
-  expect tray.canes.size == 3
-  expect tray.set_rods() == [:coated(:plain(:red), :pink), :coated(:plain(:red), :white)]
-}
+import ./helpers { dipped }
+import ./seats
 
 test "a saved rod whose moves can't be made is left out" {
   tray =
     json.decode<Tray>(`{"canes": [{"name": "Bad", "core": "red", "moves": [{"bundle": [6, 3]}]}]}`)
-  expect tray.set_rods().is_empty()
+  expect seats.candidates(tray).is_empty()
 }
 
 test "every flower in the book comes back from a saved tray as its target" {
   var tray = Tray {}
   for level in book.levels { tray.keep(level.name, level.solution) }
-  expect json.decode<Tray>(json.encode(tray)).set_rods()
+  expect seats.candidates(json.decode<Tray>(json.encode(tray)))
     == book.levels.reversed().map(level => copy level.target())
 }
 
@@ -40,16 +25,16 @@ test "a tray that was saved earlier still reads as the same rods" {
     `
   tray = json.decode<Tray>(saved)
   red = Rod.coated(:plain(:yellow), :red)
-  expect tray.set_rods() == [:bundled(:pinched(red, 5), 6, red)]
+  expect seats.candidates(tray) == [:bundled(:pinched(red, 5), 6, red)]
 }
 
 test "one's own rods are numbered apart from the book's, and a repeat takes no number" {
   var tray = Tray {}
   tray.keep_own(dipped(:red, :white))
   tray.keep("Daisy", dipped(:red, :blue))
-  tray.set(0, false)
+  tray.canes[0].wants_seat = false
   for coat in [Color.white, :blue, :pink] { tray.keep_own(dipped(:red, coat)) }
-  expect tray.canes.map(cane => (cane.name, cane.is_set))
+  expect tray.canes.map(cane => (cane.name, cane.wants_seat))
     == [("My flower 1", false), ("Daisy", true), ("My flower 2", true)]
 }
 
@@ -66,7 +51,7 @@ test "a rod is kept without its spares, and only once, in whatever order it was 
   tray.keep_own(petal_first)
   expect tray.canes
     == [Cane { name: "My flower 1", core: :red, moves: [:pinch(5), :fresh(:white), :bundle(6, 1)] }]
-  expect tray.set_rods() == [petal_first.in_hand()]
+  expect seats.candidates(tray) == [petal_first.in_hand()]
 
   // Another tab's copy of it is found too.
   other = Cane { name: "Theirs", core: :white, moves: recipe.of(petal_first).moves }

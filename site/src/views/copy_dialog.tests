@@ -121,7 +121,7 @@ fn all_that_is_saved(tab: BrowserTab) -> List<(Text, Text?)> {
 test "Cancel and Escape leave everything as it was, at each stage" {
   set_time_limit(2m)
   var tray = tray_of(["Bullseye", "Daisy"])
-  tray.set(0, false)
+  tray.canes[0].wants_seat = false
   tab = open_with(tray)
   play(tab, ["Bench", "Dip in white", "Paperweight"])
   (screen, stored) = (tab.screen(), all_that_is_saved(tab))

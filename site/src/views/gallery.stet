@@ -1,8 +1,9 @@
 // The screen where finished rods are set in a paperweight.
 import icons { Icon }
-import ../paint/seating { Pattern, most_rods }
+import ../paint/layout { Pattern }
 import ../rules/glass { Color }
 import ../rules/rack { Rack }
+import ../rules/seats { most_seats }
 import ../rules/tray { Cane }
 import ../saved
 import ../screens
@@ -18,7 +19,7 @@ pub view Gallery() {
     <aside>
       <hgroup>
         <h2>"Your paperweight"</h2>
-        <p role="status">{summary(saved.tray.set_rods().size)}</p>
+        <p role="status">{summary(seats.candidates(saved.tray).size)}</p>
       </hgroup>
       if saved.tray.canes.is_empty() {
         <button class="primary" on.click={screens.show(:bench)}>"Go to the bench"</button>
@@ -41,17 +42,17 @@ pub view Gallery() {
   </div>
 }
 
-fn summary(set_count: Size) -> Text {
+fn summary(candidate_count: Size) -> Text {
   if saved.tray.canes.is_empty() {
     return "It's empty for now. Every rod that you finish is sliced and set in it."
   }
 
-  if set_count == 0 { return "Pick some of your rods to set in it." }
-  if set_count > most_rods {
-    return "It has room for the newest {most_rods} of these {set_count} rods."
+  if candidate_count == 0 { return "Pick some of your rods to set in it." }
+  if candidate_count > most_seats {
+    return "It has room for the newest {most_seats} of these {candidate_count} rods."
   }
 
-  "It holds slices of {set_count.with_noun("rod", "rods")}."
+  "It holds slices of {candidate_count.with_noun("rod", "rods")}."
 }
 
 view Patterns() {
@@ -115,7 +116,7 @@ view FinishedRods() {
   }
 
   fn press(cane: Cane, has_seat: Bool) {
-    if not @is_choosing { return saved.set_seat(cane, not has_seat) }
+    if not @is_choosing { return saved.switch_seat(cane, not has_seat) }
     @copying = :choosing_colors(cane.name, cane.rack() else panic("a damaged rod has no button"))
   }
 
@@ -138,7 +139,7 @@ view FinishedRods() {
       // A press can move a rod to the end, and its button and the focus go with it.
       for place, cane in saved.tray.canes key (cane.name, cane.core, cane.moves) {
         rod = cane.rod() else continue
-        has_seat = saved.seated[place]
+        has_seat = saved.seat_marks[place]
         <button
           class="plain"
           class.out={not has_seat}

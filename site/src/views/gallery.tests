@@ -227,7 +227,7 @@ type Past = never_made | in_it | taken_out | crowded_out | taken_and_crowded_out
 fn tray_after(past: Past, rack: Rack) -> Tray {
   var tray = Tray {}
   if past != :never_made { tray.keep("Bullseye", rack) }
-  if past is :taken_out | :taken_and_crowded_out { tray.set(0, false) }
+  if past is :taken_out | :taken_and_crowded_out { tray.canes[0].wants_seat = false }
 
   // With 47 newer rods, it has the last seat.
   for newer in two_color_racks()[..if past is :in_it | :taken_out { 47 } else { 48 }] {
@@ -252,7 +252,7 @@ test "a rod that's asked for is in the paperweight, whatever became of it, and n
   }
 
   after = json.decode<Tray>(tab.stored(:local, "tray") else "")
-  expect Design {}.arrange(after.set_rods()).has(bullseye.in_hand())
+  expect Design {}.arrange(after).has(bullseye.in_hand())
   expect after.canes.filter(cane => cane.rod() != some(bullseye.in_hand()))
     == before.canes.filter(cane => cane.rod() != some(bullseye.in_hand()))
   expect after.canes.count(cane => cane.rod() == some(bullseye.in_hand())) == 1
@@ -261,7 +261,7 @@ test "a rod that's asked for is in the paperweight, whatever became of it, and n
 fn open_with_own_rods(count: Size, taken_out: [Int] = []) -> BrowserTab {
   var tray = Tray {}
   for rack in two_color_racks()[..count] { tray.keep_own(rack) }
-  for number in taken_out { tray.set(number - 1, false) }
+  for number in taken_out { tray.canes[number - 1].wants_seat = false }
   tab = open_still()
   tab.store(:local, "tray", json.encode(tray))
   tab.click("Paperweight")
@@ -336,8 +336,7 @@ test "the rods that look chosen are those in the paperweight, whichever are pres
     model.press(number)
     seated = model.seated()
     expect on_show(tab) == model.order.map(rod => (rod, seated.has(rod)))
-    expect Design {}.arrange(saved_tray(tab).set_rods())
-      == seated.map(rod => copy racks[rod - 1].in_hand())
+    expect Design {}.arrange(saved_tray(tab)) == seated.map(rod => copy racks[rod - 1].in_hand())
     expect tab.is_focused(button)
   }
 }
@@ -345,7 +344,7 @@ test "the rods that look chosen are those in the paperweight, whichever are pres
 test "a press reaches its own rod, even if another tab has just moved it" {
   tab = open_with_own_rods(3)
   var moved = saved_tray(tab)
-  moved.set_as_newest(0)
+  moved.canes.rotate_left(1)
   tab.store(:local, "tray", json.encode(moved), is_heard: false)
   tab.click("My flower 2")
   expect on_show(tab) == [(2, false), (3, true), (1, true)]

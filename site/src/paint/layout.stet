@@ -2,6 +2,7 @@
 import json { Json }
 import math { pi, tau }
 import random
+import ../rules/seats { most_seats }
 import ./point { Point }
 
 pub table Pattern | label: Str {
@@ -12,31 +13,31 @@ pub table Pattern | label: Str {
 
 pub Pattern is Json
 
-// Every pattern has a seat for each of this many different rods.
-pub const most_rods = 48
-
 pub data Spot { at: Point, radius: F64 }
-pub data Seat { spot: Spot, rod: Size }
+
+// A spot, and which of the rods is shown there. A rod usually fills several.
+pub data Placement { spot: Spot, rod: Size }
 
 // Spots that look best with one rod, or with a few in turn.
 type Group = List<Spot>
 
-// Each group takes the next few rods, and they go round again if there are more groups than rods.
-pub fn seats(pattern: Pattern, rod_count: Size) -> List<Seat> {
-  require rod_count <= most_rods
+// Every pattern has a spot for each rod that can have a seat. Each group takes the next few rods,
+// and they go round again if there are more groups than rods.
+pub fn placements(pattern: Pattern, rod_count: Size) -> List<Placement> {
+  require rod_count <= most_seats
 
-  var taken = List<Seat>(), first = 0
-  if rod_count == 0 { return taken }
+  var placed = List<Placement>(), first = 0
+  if rod_count == 0 { return placed }
   groups = groups_of(pattern)
   for number, period in periods(groups, rod_count) {
     for at, spot in groups[number] {
-      taken.push(Seat { spot, rod: (first + at % period) % rod_count })
+      placed.push(Placement { spot, rod: (first + at % period) % rod_count })
     }
 
     first += period
   }
 
-  taken
+  placed
 }
 
 // How many rods take turns in each group. That divides the group's size, to keep it symmetric.
