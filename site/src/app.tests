@@ -1,8 +1,7 @@
-import random
-import test_tabs { BrowserTab, css, open_blank_tab, role, wait }
+import test_tabs { BrowserTab, css, role, wait }
 import ./helpers {
-  buttons_on, click_after, click_twice, counts, in_hand, kind_of, name_in, open_flower, open_page,
-  play, rack, status,
+  Walk, all_that_is_saved, buttons_on, click_after, click_twice, counts, in_hand, name_in, open_at,
+  open_flower, open_page, open_still, play, rack, status,
 }
 
 with test_tabs
@@ -195,9 +194,8 @@ fn set_scene(tab: BrowserTab, scene: Scene) {
   }
 }
 
-fn shown_and_saved(tab: BrowserTab) -> List<Text> {
-  saves = tab.stored_keys(:local).sorted().map(key => tab.stored(:local, key) else "")
-  buttons_on(tab) + tab.texts(css("h2, .counts dd, [role=status]")) + saves
+fn on_show(tab: BrowserTab) -> List<Text> {
+  buttons_on(tab) + tab.texts(css("h2, .counts dd, [role=status]"))
 }
 
 // One tab gets a double click. The other gets one click, and a second only if the same button is
@@ -215,30 +213,22 @@ fn compare_a_double_click(hasty: BrowserTab, careful: BrowserTab, label: Str) {
   }
 
   click_twice(hasty, name)
-  expect [Text(label)] + shown_and_saved(hasty) == [Text(label)] + shown_and_saved(careful)
+  expect (label, on_show(hasty)) == (label, on_show(careful))
+  expect (label, all_that_is_saved(hasty)) == (label, all_that_is_saved(careful))
 }
 
 test "on every screen, a second click counts exactly when it was on offer at the first" {
   set_time_limit(8m)
   scene = each(Scene.all)
   tabs = ["hasty", "careful"].map(browser => {
-    tab = open_blank_tab(browser: browser)
-    tab.set_frame_rate(4)
-    tab.set_reduced_motion(true)
-    tab.visit("/")
+    tab = open_still(browser: browser)
     set_scene(tab, scene)
     tab
   })
 
-  var chance = random.new(Int(scene)), pressed = Set<Text>()
+  var walk = Walk(Int(scene))
   for _ in 0..12 {
-    // A kind of button that hasn't been pressed yet goes first, and another screen's tab last.
-    buttons = buttons_on(tabs[0]).filter(label => not label.starts_with("Zoom"))
-    untried = buttons.filter(label => not pressed.has(kind_of(label)))
-    here = untried.filter(label => not Screen.all.any(screen => screen.label == name_in(label)))
-    choices = [here, untried, buttons].first_where(labels => not labels.is_empty()) else buttons
-    label = choices[chance.below(choices.size)]
-    pressed.add(kind_of(label))
+    label = walk.choose(buttons_on(tabs[0]).filter(button => not button.starts_with("Zoom")))
     compare_a_double_click(tabs[0], tabs[1], label)
   }
 }
@@ -317,9 +307,6 @@ test "every screen fits a small phone, and a flower opens at the top" {
 
 test "pressing things at random never breaks the page" {
   set_time_limit(120s)
-  tab = open_page()
-  tab.set_reduced_motion(true)
-  tab.reload()
-  open_flower(tab, each("Hydrangea", "Dahlia", "Free bench"))
+  tab = open_at(each("Hydrangea", "Dahlia", "Free bench"))
   tab.run_random_steps(40)
 }

@@ -1,4 +1,9 @@
-import test_tabs { BrowserTab, css, open_tab, wait }
+// What the page's tests share.
+import json
+import random { Rng }
+import test_tabs { BrowserTab, css, open_blank_tab, open_tab, wait }
+import ./rules/tray { Tray }
+import ./screens { Screen }
 
 // A tab that draws few frames, since no test needs them all.
 pub fn open_page() -> BrowserTab {
@@ -7,12 +12,34 @@ pub fn open_page() -> BrowserTab {
   tab
 }
 
-// A tab with no animation, where the paperweight starts at rest.
-pub fn open_still() -> BrowserTab {
-  tab = open_page()
+// A tab with no animation, where the paperweight starts at rest. Tabs in one browser share its
+// storage.
+pub fn open_still(browser: Str = "tab") -> BrowserTab {
+  tab = open_blank_tab(browser: browser)
+  tab.set_frame_rate(4)
   tab.set_reduced_motion(true)
-  tab.reload()
+  tab.visit("/")
   tab
+}
+
+// A still tab at a flower, or at the free bench.
+pub fn open_at(flower: Str) -> BrowserTab {
+  tab = open_still()
+  open_flower(tab, flower)
+  tab
+}
+
+// A still tab at the paperweight, with these finished rods.
+pub fn open_with(tray: Tray) -> BrowserTab {
+  tab = open_still()
+  tab.store(:local, "tray", json.encode(tray))
+  tab.click("Paperweight")
+  tab
+}
+
+pub fn open_flower(tab: BrowserTab, name: Str) {
+  tab.click("Pattern book")
+  tab.click(css(".pattern strong", text: name))
 }
 
 // Presses each button in turn, and lets the glass cool.
@@ -47,6 +74,27 @@ pub fn kind_of(label: Str) -> Text {
   words[..min(2, words.size)].join(" ")
 }
 
+// Chooses buttons at random, in a way that soon gets round to every kind.
+pub type Walk { chance: Rng, pub readonly kinds_pressed: Set<Text> = Set() }
+
+pub fn Walk.new(seed: Int) -> Walk { Walk { chance: random.new(seed) } }
+
+// A kind of button that hasn't been pressed yet goes first, and another screen's tab last.
+pub fn Walk.choose(edit self, buttons: [Text]) -> Text {
+  untried = buttons.filter(label => not @kinds_pressed.has(kind_of(label)))
+  here = untried.filter(label => not Screen.all.any(screen => screen.label == name_in(label)))
+  choices = [here, untried].first_where(labels => not labels.is_empty()) else buttons.list()
+  label = choices[@chance.below(choices.size)]
+  @kinds_pressed.add(kind_of(label))
+  label
+}
+
+pub fn all_that_is_saved(tab: BrowserTab) -> List<(Text, Text?)> {
+  tab.stored_keys(:local).sorted().map(key => (key, tab.stored(:local, key)))
+}
+
+pub fn saved_tray(tab: BrowserTab) -> Tray { json.decode<Tray>(tab.stored(:local, "tray") else "") }
+
 // The moves spent, and the count to beat.
 pub fn counts(tab: BrowserTab) -> List<Text> { tab.texts(css(".counts dd")) }
 
@@ -57,11 +105,6 @@ pub fn in_hand(tab: BrowserTab) -> Text { tab.attribute(css("#in-hand"), "aria-l
 // How many rods the rack has, and the number of the one that's marked as in hand.
 pub fn rack(tab: BrowserTab) -> (Int, Text) {
   (tab.count(css("#rack li")), tab.texts(css("#rack [aria-current=true]")).join("|"))
-}
-
-pub fn open_flower(tab: BrowserTab, name: Str) {
-  tab.click("Pattern book")
-  tab.click(css(".pattern strong", text: name))
 }
 
 const swatches = [

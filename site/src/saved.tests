@@ -1,20 +1,18 @@
 import json
-import random
-import test_tabs { BrowserTab, css, open_blank_tab }
+import test_tabs { BrowserTab, css }
 import ./helpers {
-  buttons_on, counts, in_hand, kind_of, name_in, open_flower, open_still, play, rack, status,
+  Walk, all_that_is_saved, buttons_on, counts, in_hand, kind_of, name_in, open_at, open_flower,
+  open_still, play, rack, status,
 }
 import ./rules/book
 
 with test_tabs
 
 test "a flower of one's own outlasts the tab that it was begun in" {
-  tab = open_still()
-  open_flower(tab, "Free bench")
+  tab = open_at("Free bench")
   play(tab, ["Start from green", "Dip in pink", "Bundle 5 copies", "Around rod 1"])
   tab.close()
-  later = open_still()
-  open_flower(later, "Free bench")
+  later = open_at("Free bench")
   expect in_hand(later) == "Your rod: green rod, coated pink, 5 of these around (green rod)"
 }
 
@@ -27,8 +25,7 @@ test "an attempt outlasts a reload, with its count and the hint that was paid fo
 }
 
 test "a rack is saved as exactly this text, before Start over and after it" {
-  tab = open_still()
-  open_flower(tab, "Free bench")
+  tab = open_at("Free bench")
   play(tab, ["Dip in red", "Take up rod 1", "Pinch to 5 points", "Take up a fresh white rod"])
   play(tab, ["Bundle 6 copies", "Around rod 2", "Take up rod 3"])
   moves = `"moves":[{"dip":"red"},{"branch":[0,{"pinch":5}]},{"fresh":"white"},{"bundle":[6,1]}]`
@@ -58,17 +55,10 @@ fn work_on_show(tab: BrowserTab) -> List<Text> {
 test "whatever was pressed last, a reload leaves the work as it was" {
   set_time_limit(8m)
   flower = each("Poinsettia", "Columbine", "Free bench")
-  tab = open_still()
-  open_flower(tab, flower)
-  var chance = random.new(2), pressed = Set<Text>()
+  tab = open_at(flower)
+  var walk = Walk(2)
   for _ in 0..24 {
-    // A kind of button that hasn't been pressed yet goes first.
-    buttons = buttons_that_work(tab)
-    untried = buttons.filter(label => not pressed.has(kind_of(label)))
-    choices = if untried.is_empty() { buttons } else { untried }
-    button = choices[chance.below(choices.size)]
-    tab.click(button)
-    pressed.add(kind_of(button))
+    tab.click(walk.choose(buttons_that_work(tab)))
     if tab.count(css("#rack.choosing")) == 1 { continue }
     before = work_on_show(tab)
     tab.reload()
@@ -83,7 +73,7 @@ test "whatever was pressed last, a reload leaves the work as it was" {
   }
 
   for button in extras + ["Dip in", "Pinch to", "Around rod", "Undo", "Start over"] {
-    expect pressed.has(button)
+    expect walk.kinds_pressed.has(button)
   }
 }
 
@@ -163,14 +153,10 @@ fn press_after_another_tab(tab: BrowserTab, flower: Str, button: Str) -> Bool {
 test "a press takes the place of another tab's rod exactly when it changes the work" {
   set_time_limit(4m)
   flower = each("Marguerite", "Free bench")
-  tab = open_still()
-  open_flower(tab, flower)
-  var chance = random.new(3), outcomes = Set<(Text, Bool)>()
+  tab = open_at(flower)
+  var walk = Walk(3), outcomes = Set<(Text, Bool)>()
   for _ in 0..16 {
-    buttons = bench_buttons(tab).map(name_in)
-    untried = buttons.filter(name => not outcomes.keys().any(((kind, _)) => kind == kind_of(name)))
-    choices = if untried.is_empty() { buttons } else { untried }
-    button = choices[chance.below(choices.size)]
+    button = walk.choose(bench_buttons(tab).map(name_in))
 
     // It's usually a second press that has nothing left to change.
     for _ in 0..2 {
@@ -291,10 +277,6 @@ test "a match that couldn't be saved is saved with the next move, once there's r
   expect tab.count(css(".tray button")) == 1 and tab.is_visible("Bullseye")
 }
 
-fn all_that_is_saved(tab: BrowserTab) -> List<(Text, Text?)> {
-  tab.stored_keys(:local).sorted().map(key => (key, tab.stored(:local, key)))
-}
-
 // This changes the scores, the tray, the design and the shelf, and ends at Periwinkle.
 fn change_everything(tab: BrowserTab) {
   play(tab, ["Dip in white", "Dip in blue", "Paperweight", "Bullseye", "Green ground", "Bench"])
@@ -306,10 +288,7 @@ test "once there's room, any change leaves just what a browser that was never fu
   next: List<Str> =
     each(["Dip in violet"], ["Undo"], ["Paperweight", "Bullseye"], ["Paperweight", "Circlets"])
   saved = ["full", "roomy"].map(browser => {
-    tab = open_blank_tab(browser: browser)
-    tab.set_frame_rate(4)
-    tab.set_reduced_motion(true)
-    tab.visit("/")
+    tab = open_still(browser: browser)
     tab.set_storage_full(browser == "full")
     change_everything(tab)
     expect tab.screen().contains("couldn't be saved") == (browser == "full")
@@ -329,8 +308,7 @@ test "what couldn't be saved is added to what another tab has saved since, and u
   change_everything(one)
   one.set_storage_full(false)
 
-  other = open_still()
-  open_flower(other, "Daisy")
+  other = open_at("Daisy")
   play(other, ["Dip in white", "Bundle 8 copies", "Around rod 1", "Dip in green", "Next flower"])
   play(other, ["Hint", "Paperweight", "Circlets"])
 

@@ -1,7 +1,7 @@
 // Plays the page against a plain model, which follows README.md and calls none of the rules' code.
 import random { Rng }
 import test_tabs { BrowserTab, css, role }
-import ./helpers { counts, in_hand, open_flower, open_page }
+import ./helpers { counts, in_hand, open_at, open_flower }
 
 with test_tabs
 
@@ -85,9 +85,7 @@ fn play_a_game(tab: BrowserTab, edit chance: Rng, odds: Int) -> Int {
 
 test "the bench agrees with a plain model through slips, hints and visits elsewhere" {
   set_time_limit(4m)
-  tab = open_page()
-  tab.set_reduced_motion(true)
-  open_flower(tab, "Poinsettia")
+  tab = open_at("Poinsettia")
   var chance = random.new(1), best = Int.max_value(), grades = Set<Int>()
   for odds in [9, 9, 1000, 20, 20] {
     spent = play_a_game(tab, edit chance, odds)

@@ -1,6 +1,9 @@
 import json
 import test_tabs { BoundingBox, BrowserTab, css, role, wait }
-import ../helpers { counts, glass_at, in_hand, open_flower, open_still, play }
+import ../helpers {
+  all_that_is_saved, counts, glass_at, in_hand, open_at, open_flower, open_still, open_with, play,
+  saved_tray,
+}
 import ../rules/book
 import ../rules/glass { Color }
 import ../rules/recipe { Origin }
@@ -19,13 +22,6 @@ fn tray_of(flowers: [Str]) -> Tray {
   tray
 }
 
-fn open_with(tray: Tray) -> BrowserTab {
-  tab = open_still()
-  tab.store(:local, "tray", json.encode(tray))
-  tab.click("Paperweight")
-  tab
-}
-
 fn try_copy(tab: BrowserTab, name: Str, from: Str, to: Str) {
   play(tab, [copy_button, "Copy {name}", "Change {from}", "To {to}"])
 }
@@ -41,7 +37,7 @@ fn note(tab: BrowserTab) -> Text { tab.texts(css("dialog [role=status]")).join("
 
 // The rods that are saved, oldest first, with whether each one's button shows a seat.
 fn rods(tab: BrowserTab) -> List<Text> {
-  json.decode<Tray>(tab.stored(:local, "tray") else "").canes.map(cane => {
+  saved_tray(tab).canes.map(cane => {
     has_seat = tab.attribute(role(:button, cane.name), "aria-pressed") == some("true")
     rod = cane.rod() else panic("it isn't damaged")
     "{cane.name}: {rod.description()}{if has_seat { "" } else { " (out)" }}"
@@ -112,10 +108,6 @@ test "a color can't be changed to itself, whichever is chosen first" {
   expect tab.texts(css("dialog [aria-pressed=true]")) == ["Blue"] and preview(tab) == bullseye
   expect tab.is_disabled("To blue") and tab.is_disabled("Keep the copy")
   expect note(tab) == "Now choose its new color."
-}
-
-fn all_that_is_saved(tab: BrowserTab) -> List<(Text, Text?)> {
-  tab.stored_keys(:local).sorted().map(key => (key, tab.stored(:local, key)))
 }
 
 test "Cancel and Escape leave everything as it was, at each stage" {
@@ -324,8 +316,7 @@ test "two tabs that copy at once lose nothing, even if one can't save at first" 
 
 test "a flower that's matched after a copy made its rod is scored, and the rod keeps its name" {
   set_time_limit(2m)
-  tab = open_still()
-  open_flower(tab, "Free bench")
+  tab = open_at("Free bench")
   play(tab, ["Start from red", "Dip in white", "Dip in green", "Set it in the paperweight"])
   tab.click("Paperweight")
   keep_copy(tab, "My flower 1", "green", "blue")

@@ -1,5 +1,5 @@
 import test_tabs { BrowserTab, css, role }
-import ../helpers { counts, in_hand, open_flower, open_page, open_still, play, status }
+import ../helpers { counts, in_hand, open_at, open_flower, open_page, open_still, play, status }
 
 with test_tabs
 
@@ -17,10 +17,7 @@ test "the free bench has every tool and any core, and nothing to count" {
 }
 
 test "a rod of one's own is kept once, and can be worked further" {
-  tab = open_page()
-  tab.set_reduced_motion(true)
-  tab.reload()
-  open_flower(tab, "Free bench")
+  tab = open_at("Free bench")
   expect tab.is_disabled(keep)
   tab.click("Dip in red")
   tab.double_click(keep)
@@ -36,10 +33,7 @@ test "a rod of one's own is kept once, and can be worked further" {
 
 test "the most intricate rod that can be made is still painted" {
   set_time_limit(120s)
-  tab = open_page()
-  tab.set_reduced_motion(true)
-  tab.reload()
-  open_flower(tab, "Free bench")
+  tab = open_at("Free bench")
   tab.click("Dip in red")
   for heart in 1..=13 {
     tab.click("Bundle 12 copies")
@@ -55,8 +49,7 @@ const design =
   "Your rod: yellow rod, coated red, pinched to 5 points, 6 of these around (yellow rod)"
 
 fn clear_a_design() -> BrowserTab {
-  tab = open_still()
-  open_flower(tab, "Free bench")
+  tab = open_at("Free bench")
   play(tab, ["Dip in red", "Pinch to 5 points", "Bundle 6 copies", "Around rod 1", "Start over"])
   tab
 }

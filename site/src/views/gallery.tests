@@ -1,6 +1,6 @@
 import json
 import test_tabs { BrowserTab, css, role, wait }
-import ../helpers { glass_at, open_flower, open_page, open_still, play }
+import ../helpers { glass_at, open_flower, open_page, open_still, open_with, play, saved_tray }
 import ../paint/design { Design }
 import ../rules/book
 import ../rules/rack { Rack }
@@ -157,12 +157,16 @@ fn two_color_racks() -> List<Rack> {
   racks
 }
 
-test "when there are too many rods, the newest are set, and it says so" {
+// My flower 1 is the oldest.
+fn own_rods(count: Size, taken_out: [Int] = []) -> Tray {
   var tray = Tray {}
-  for rack in two_color_racks() { tray.keep_own(rack) }
-  tab = open_still()
-  tab.store(:local, "tray", json.encode(tray))
-  tab.click("Paperweight")
+  for rack in two_color_racks()[..count] { tray.keep_own(rack) }
+  for number in taken_out { tray.canes[number - 1].wants_seat = false }
+  tray
+}
+
+test "when there are too many rods, the newest are set, and it says so" {
+  tab = open_with(own_rods(56))
   expect tab.is_visible("It has room for the newest 48 of these 56 rods.")
   expect tab.is_visible(role(:img, "A paperweight of 48 different rods"))
   expect glass_in_middle(tab) == "green"
@@ -251,24 +255,12 @@ test "a rod that's asked for is in the paperweight, whatever became of it, and n
     if tab.is_enabled(css(".keep button")) { tab.click(css(".keep button")) }
   }
 
-  after = json.decode<Tray>(tab.stored(:local, "tray") else "")
+  after = saved_tray(tab)
   expect Design {}.arrange(after).has(bullseye.in_hand())
   expect after.canes.filter(cane => cane.rod() != some(bullseye.in_hand()))
     == before.canes.filter(cane => cane.rod() != some(bullseye.in_hand()))
   expect after.canes.count(cane => cane.rod() == some(bullseye.in_hand())) == 1
 }
-
-fn open_with_own_rods(count: Size, taken_out: [Int] = []) -> BrowserTab {
-  var tray = Tray {}
-  for rack in two_color_racks()[..count] { tray.keep_own(rack) }
-  for number in taken_out { tray.canes[number - 1].wants_seat = false }
-  tab = open_still()
-  tab.store(:local, "tray", json.encode(tray))
-  tab.click("Paperweight")
-  tab
-}
-
-fn saved_tray(tab: BrowserTab) -> Tray { json.decode<Tray>(tab.stored(:local, "tray") else "") }
 
 // The numbers of the rods, in the order that the tray shows them, and whether each looks chosen.
 fn on_show(tab: BrowserTab) -> List<(Int, Bool)> {
@@ -284,7 +276,7 @@ fn without_seats(tab: BrowserTab) -> List<Int> {
 
 test "a rod that's crowded out doesn't look chosen, and a press gives it a seat" {
   set_time_limit(2m)
-  tab = open_with_own_rods(50)
+  tab = open_with(own_rods(50))
   expect without_seats(tab) == [1, 2] and on_show(tab).size == 50
   tab.press_in("My flower 1", "enter")
   expect without_seats(tab) == [2, 3] and on_show(tab)[49..] == [(1, true)]
@@ -294,7 +286,7 @@ test "a rod that's crowded out doesn't look chosen, and a press gives it a seat"
 }
 
 test "a rod that's pressed twice keeps its place, and the paperweight is as it was" {
-  tab = open_with_own_rods(3)
+  tab = open_with(own_rods(3))
   before = fingerprint(tab)
   tab.click("My flower 1")
   expect on_show(tab) == [(1, false), (2, true), (3, true)] and fingerprint(tab) != before
@@ -326,7 +318,7 @@ test "the rods that look chosen are those in the paperweight, whichever are pres
   set_time_limit(4m)
   racks = two_color_racks()
   var model = Model { order: List.filled_by(52, at => at + 1), taken_out: [2, 30] }
-  tab = open_with_own_rods(52, taken_out: model.taken_out)
+  tab = open_with(own_rods(52, taken_out: model.taken_out))
   tab.click("Rearrange")
 
   // These go in and out on both sides of the last seat, with room to spare and with none.
@@ -342,7 +334,7 @@ test "the rods that look chosen are those in the paperweight, whichever are pres
 }
 
 test "a press reaches its own rod, even if another tab has just moved it" {
-  tab = open_with_own_rods(3)
+  tab = open_with(own_rods(3))
   var moved = saved_tray(tab)
   moved.canes.rotate_left(1)
   tab.store(:local, "tray", json.encode(moved), is_heard: false)
@@ -352,7 +344,7 @@ test "a press reaches its own rod, even if another tab has just moved it" {
 
 test "Rearrange and Save a picture are above the tray, so 48 rods don't push them off a phone" {
   set_time_limit(2m)
-  tab = open_with_own_rods(48)
+  tab = open_with(own_rods(48))
   tab.resize(390, 800)
   for button in ["Rearrange", "Save a picture"] {
     box = tab.bounding_box(button)

@@ -1,6 +1,8 @@
 import json
 import test_tabs { BrowserTab, css, role }
-import ../helpers { counts, crossings, glass_at, in_hand, open_flower, open_page, open_still, play }
+import ../helpers {
+  counts, crossings, glass_at, in_hand, open_at, open_flower, open_page, open_still, play,
+}
 import ../rules/scores { Scores }
 
 with test_tabs
@@ -139,8 +141,7 @@ test "a matched wildflower stays in the book, and can be made again for a better
     "Pinch to 4 points", "Dip in blue", "Dip in aqua", "Bundle 8 copies", "Around rod 2",
     "Dip in green",
   ]
-  tab = open_still()
-  open_flower(tab, "Wildflower 1")
+  tab = open_at("Wildflower 1")
   play(tab, ["Hint", "Dip in pink"])
   play(tab, rest)
   tab.click("Pattern book")

@@ -1,15 +1,11 @@
-import test_tabs { BrowserTab, css, role }
-import ../helpers { counts, glass_at, in_hand, open_flower, open_still, play, rack, status }
+import test_tabs { css, role }
+import ../helpers {
+  counts, glass_at, in_hand, open_at, open_flower, open_still, play, rack, status,
+}
 
 with test_tabs
 
 const keep = "Set it in the paperweight"
-
-fn open_at(flower: Str) -> BrowserTab {
-  tab = open_still()
-  open_flower(tab, flower)
-  tab
-}
 
 test "a heart is made apart, kept without the spares, and still there after Start over" {
   set_time_limit(2m)
@@ -162,8 +158,7 @@ test "a hint says to undo only once the missing parts don't fit, and a full rack
 }
 
 test "a dip melts into an older rod too, and the Undo after it only takes up the newest" {
-  tab = open_still()
-  open_flower(tab, "Marguerite")
+  tab = open_at("Marguerite")
   play(tab, ["Dip in red", "Take up rod 1"])
   expect status(tab) == "Took up rod 1."
   tab.click("Dip in yellow")

@@ -1,5 +1,5 @@
 import test_tabs { BrowserTab, css }
-import ../helpers { buttons_on, name_in, open_flower, open_still, rack }
+import ../helpers { buttons_on, name_in, open_at, open_flower, open_still, rack }
 import ../rules/glass { Color }
 
 with test_tabs
@@ -84,8 +84,7 @@ const phones = [(320, 480), (360, 480), (479, 480), (320, 599), (598, 599), (320
 
 test "on any upright phone the slices stay whole, and whatever has the focus shows below them" {
   set_time_limit(8m)
-  tab = open_still()
-  open_flower(tab, each("Bouquet", "Free bench"))
+  tab = open_at(each("Bouquet", "Free bench"))
   fill_the_rack(tab)
   for (width, height) in phones {
     tab.resize(width, height)
@@ -113,8 +112,7 @@ test "on any upright phone the slices stay whole, and whatever has the focus sho
 
 test "the longest heading leaves both slices whole on the shortest phones" {
   set_time_limit(2m)
-  tab = open_still()
-  open_flower(tab, book.levels.max_by(level => level.note.size)?.name else "")
+  tab = open_at(book.levels.max_by(level => level.note.size)?.name else "")
   for (width, height) in phones {
     tab.resize(width, height)
     expect_slices_in_view(tab, width, height)
