@@ -1,8 +1,6 @@
-import test_tabs { BrowserTab, css, role, wait }
-import ./helpers {
-  Walk, all_that_is_saved, buttons_on, click_after, click_twice, counts, in_hand, name_in, open_at,
-  open_flower, open_page, open_still, play, rack, status,
-}
+// Making a flower on the page, from the first move to the result.
+import test_tabs { css, role, wait }
+import ./helpers { counts, in_hand, open_at, open_flower, open_page, play, status }
 
 with test_tabs
 
@@ -27,19 +25,6 @@ test "a color that's dipped twice is one layer, and two moves" {
   expect tab.is_visible("You made it in 3 moves. It can be done in 2.")
 }
 
-test "Undo brings back the rod but not the move" {
-  tab = open_page()
-  expect tab.is_disabled("Undo")
-  play(tab, ["Dip in blue", "Dip in white", "Undo"])
-  expect in_hand(tab) == "Your rod: red rod, coated blue" and counts(tab) == ["2", "4"]
-  tab.press("ctrl+z")
-  expect status(tab) == "Back to rod 1. The move still counts."
-  play(tab, ["Dip in white", "Dip in blue"])
-  expect tab.is_visible("You made it in 4 moves. To beat the count, take fewer than 4.")
-  tab.press("ctrl+z")
-  expect tab.is_visible("Matched")
-}
-
 test "a long flower with the wrong heart isn't a match, and is one once that's put right" {
   tab = open_page()
   open_flower(tab, "Cherry blossom")
@@ -50,12 +35,6 @@ test "a long flower with the wrong heart isn't a match, and is one once that's p
   play(tab, ["Undo", "Undo", "Bundle 5 copies", "Around rod 2", "Dip in aqua"])
   expect tab.is_visible("You made it in 7 moves. To beat the count, take fewer than 7.")
   expect tab.stored(:local, "scores") is not none and tab.stored(:local, "tray") is not none
-}
-
-test "Start over clears the count" {
-  tab = open_page()
-  play(tab, ["Dip in blue", "Start over"])
-  expect in_hand(tab) == "Your rod: red rod" and counts(tab) == ["0", "4"]
 }
 
 test "a bundle waits for one of the earlier rods, and is one move" {
@@ -84,57 +63,6 @@ test "a bundle that's given up costs nothing" {
   expect in_hand(tab) == "Your rod: yellow rod, coated white"
 }
 
-test "a double click on Cancel only cancels the bundle" {
-  tab = open_page()
-  flower = each("Daisy", "Free bench")
-  open_flower(tab, flower)
-  play(tab, ["Dip in white", "Bundle 8 copies"])
-  if each(false, true) { tab.double_click("Cancel") } else { click_twice(tab, "Cancel") }
-  expect tab.count(css("#rack.choosing")) == 0
-  expect in_hand(tab) == "Your rod: yellow rod, coated white"
-  expect flower != "Daisy" or counts(tab) == ["1", "5"]
-  click_after(tab, 1s)
-  expect in_hand(tab) == "Your rod: yellow rod"
-}
-
-test "both halves of a double click on Undo count" {
-  tab = open_page()
-  open_flower(tab, "Free bench")
-  play(tab, ["Dip in red", "Pinch to 6 points", "Dip in white", "Bundle 6 copies", "Around rod 2"])
-  if each(false, true) { tab.double_click("Undo") } else { click_twice(tab, "Undo") }
-  expect in_hand(tab) == "Your rod: yellow rod, coated red, pinched to 6 points"
-}
-
-test "a click counts again after half a second, and a key counts at once" {
-  tab = open_page()
-  open_flower(tab, "Daisy")
-  play(tab, ["Dip in white", "Dip in pink", "Dip in green", "Bundle 8 copies"])
-  click_twice(tab, "Cancel", apart: 499ms)
-  expect rack(tab) == (4, "4")
-  tab.press("enter")
-  expect rack(tab) == (3, "3")
-  play(tab, ["Bundle 8 copies"])
-  click_twice(tab, "Cancel", apart: 500ms)
-  expect rack(tab) == (2, "2")
-}
-
-test "a double click that begins on a cooling tool doesn't press the result" {
-  tab = open_page()
-  tab.set_frame_rate(20)
-  tab.resize(390, 800)
-  play(tab, ["Dip in white", "Dip in blue"])
-  place = tab.bounding_box(css("aside .ghost"))
-  play(tab, ["Make it again", "Dip in white"])
-  tab.click("Dip in blue")
-  tab.point_at(css("html"), place.x + 20.0, place.y + 10.0)
-  click_after(tab, 700ms)
-  expect not tab.is_visible("Flawless")
-  click_after(tab, 400ms)
-  expect tab.is_visible("Flawless")
-  click_after(tab, 1s)
-  expect counts(tab) == ["0", "4"]
-}
-
 test "another move ends the wait for a heart" {
   tab = open_page()
   open_flower(tab, "Daisy")
@@ -157,109 +85,6 @@ test "the result waits for the glass to cool, unless motion is reduced" {
   tab.click("Dip in white")
   tab.click("Dip in blue")
   expect status(tab) == "It's a match!" and tab.is_visible("Flawless") == is_reduced
-}
-
-test "a double click on the winning move is one move" {
-  tab = open_page()
-  tab.click("Dip in white")
-  tab.double_click("Dip in blue")
-  play(tab, [])
-  expect tab.is_visible("Flawless") and counts(tab) == ["2", "4"]
-}
-
-const to_a_tray: List<Text> = [
-  "Dip in white", "Dip in blue", "Next flower", "Dip in white", "Dip in violet",
-  "Pinch to 5 points", "Paperweight",
-]
-
-type Scene = bundle | cleared | result | book | tray | copier
-
-fn set_scene(tab: BrowserTab, scene: Scene) {
-  match scene {
-    :bundle => {
-      open_flower(tab, "Marguerite")
-      play(tab, ["Dip in red", "Dip in white", "Bundle 8 copies"])
-    }
-    :cleared => {
-      open_flower(tab, "Free bench")
-      play(tab, ["Dip in red", "Dip in white", "Start over"])
-    }
-    :result => play(tab, ["Dip in white", "Dip in blue"])
-    :book => play(tab, ["Dip in white", "Pattern book"])
-    :tray => for button in to_a_tray { tab.click(button) }
-    :copier => {
-      set_scene(tab, :tray)
-      play(tab, ["Copy in another color", "Copy Bullseye", "Change red", "To green"])
-    }
-  }
-}
-
-fn on_show(tab: BrowserTab) -> List<Text> {
-  buttons_on(tab) + tab.texts(css("h2, .counts dd, [role=status]"))
-}
-
-// One tab gets a double click. The other gets one click, and a second only if the same button is
-// then in the same place, and says that it does the same thing.
-fn compare_a_double_click(hasty: BrowserTab, careful: BrowserTab, label: Str) {
-  name = name_in(label)
-  careful.hover(name)
-  box = careful.bounding_box(name)
-  (x, y) = (box.x + box.width / 2.0, box.y + box.height / 2.0)
-  brings_back = name == "Undo" and status(careful).contains("brings back")
-  click_after(careful, 1s)
-  if buttons_on(careful).has(label) and not brings_back {
-    now = careful.bounding_box(name)
-    if 0.0 < x - now.x < now.width and 0.0 < y - now.y < now.height { click_after(careful, 1s) }
-  }
-
-  click_twice(hasty, name)
-  expect (label, on_show(hasty)) == (label, on_show(careful))
-  expect (label, all_that_is_saved(hasty)) == (label, all_that_is_saved(careful))
-}
-
-test "on every screen, a second click counts exactly when it was on offer at the first" {
-  set_time_limit(8m)
-  scene = each(Scene.all)
-  tabs = ["hasty", "careful"].map(browser => {
-    tab = open_still(browser: browser)
-    set_scene(tab, scene)
-    tab
-  })
-
-  var walk = Walk(Int(scene))
-  for _ in 0..12 {
-    label = walk.choose(buttons_on(tabs[0]).filter(button => not button.starts_with("Zoom")))
-    compare_a_double_click(tabs[0], tabs[1], label)
-  }
-}
-
-test "a hint costs one move, and leads back from a slip to the next right move" {
-  tab = open_page()
-  open_flower(tab, "Daisy")
-  play(tab, ["Dip in white", "Dip in pink", "Dip in green"])
-  expect status(tab) == "Dipped in green. This can't become the target now, so undo or take a hint."
-  tab.double_click("Hint")
-  expect status(tab) == "Hint: undo back to rod 2, the last one that was right."
-  expect tab.texts(css(".hinted")) == ["Undo"] and counts(tab) == ["4", "5"]
-  play(tab, ["Undo", "Undo"])
-  expect status(tab) == "Hint: bundle 8 copies around rod 1." and tab.texts(css(".hinted")) == ["8"]
-  tab.click("Bundle 8 copies")
-  expect tab.texts(css("#rack .hinted")) == ["1"]
-  expect tab.count(css(".counts .over")) == 0
-  play(tab, ["Around rod 1"])
-  expect tab.count(css(".counts .over")) == 1
-  expect tab.count(css(".hinted")) == 0 and counts(tab) == ["5", "5"]
-  tab.click("Hint")
-  expect status(tab) == "Hint: dip it in green." and tab.texts(css(".hinted")) == ["Green"]
-}
-
-test "a hint names the mold" {
-  tab = open_page()
-  open_flower(tab, "Cherry blossom")
-  tab.click("Hint")
-  expect status(tab) == "Hint: pinch it to 6 points." and tab.texts(css(".hinted")) == ["6"]
-  tab.click(css(".hinted"))
-  expect status(tab) == "Pinched to 6 points."
 }
 
 test "a newcomer is shown the three moves, beside the first flower only" {

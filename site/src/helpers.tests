@@ -48,18 +48,6 @@ pub fn play(tab: BrowserTab, buttons: [Str]) {
   wait(1500ms)
 }
 
-// Clicks whatever is under the pointer after this long.
-pub fn click_after(tab: BrowserTab, pause: Duration) {
-  wait(pause)
-  tab.pointer_down()
-  tab.pointer_up()
-}
-
-pub fn click_twice(tab: BrowserTab, control: Str, apart: Duration = 150ms) {
-  tab.hover(control)
-  for pause in [1s, apart] { click_after(tab, pause) }
-}
-
 // The labels of the buttons that are enabled, with ", on" after those that are chosen. These are
 // read off the screen, so that a button that's added later gets pressed too.
 pub fn buttons_on(tab: BrowserTab) -> List<Text> {

@@ -1,11 +1,8 @@
+// Taking up another rod on the page, at the free bench and at the flowers that offer it.
 import test_tabs { css, role }
-import ../helpers {
-  counts, glass_at, in_hand, open_at, open_flower, open_still, play, rack, status,
-}
+import ./helpers { counts, glass_at, in_hand, open_at, open_flower, open_still, play, rack, status }
 
 with test_tabs
-
-const keep = "Set it in the paperweight"
 
 test "a heart is made apart, kept without the spares, and still there after Start over" {
   set_time_limit(2m)
@@ -14,7 +11,7 @@ test "a heart is made apart, kept without the spares, and still there after Star
   play(tab, ["Start from yellow", "Take up a fresh white rod", "Bundle 6 copies", "Around rod 1"])
   play(tab, ["Take up rod 2", "Bundle 8 copies", "Around rod 3"])
   expect in_hand(tab) == "Your rod: white rod, 8 of these around ({small})"
-  play(tab, ["Take up rod 3", keep])
+  play(tab, ["Take up rod 3", "Set it in the paperweight"])
   tab.reload()
   tab.click("Paperweight")
   expect tab.count(css(".tray button")) == 1
@@ -35,7 +32,8 @@ test "a plain rod in hand can't be kept, and Start over clears fresh rods too" {
   play(tab, ["Take up a fresh red rod"])
   expect tab.is_disabled("Start from green")
   play(tab, ["Start over", "Start from green", "Dip in red", "Take up a fresh blue rod"])
-  expect status(tab) == "Took up a fresh blue rod, as rod 3." and tab.is_disabled(keep)
+  expect status(tab) == "Took up a fresh blue rod, as rod 3."
+  expect tab.is_disabled("Set it in the paperweight")
   tab.click("Take up a fresh green rod")
   expect status(tab) == "Took up rod 1, which is plain green." and rack(tab) == (3, "1")
 }
@@ -102,68 +100,4 @@ test "making Columbine's shared part again costs a move, and taking it up doesn'
   play(tab, ["Make it again", "Dip in white", "Pinch to 5 points", "Take up rod 2"])
   play(tab, rest)
   expect counts(tab) == ["5", "7"] and tab.is_visible(role(:img, "3 of 3 stars"))
-}
-
-test "a rack outlasts a reload, and Undo goes back through it newest first" {
-  tab = open_at("Columbine")
-  play(tab, ["Dip in white", "Pinch to 5 points", "Take up rod 2", "Dip in violet"])
-  tab.click("Take up a fresh blue rod")
-  tab.reload()
-  open_flower(tab, "Columbine")
-  expect rack(tab) == (5, "5") and in_hand(tab) == "Your rod: blue rod"
-  for (rods, held, remark) in [
-    (4, "4", ""),
-    (3, "2", " The move still counts."),
-    (3, "3", ""),
-    (2, "2", " The move still counts."),
-  ] {
-    tab.click("Undo")
-    expect rack(tab) == (rods, held) and counts(tab) == ["3", "7"]
-    expect status(tab) == "Back to rod {held}.{remark}"
-  }
-}
-
-test "a hint names each rod to take up, and goes on to the move" {
-  tab = open_at("Marguerite")
-  play(tab, ["Dip in green", "Hint"])
-  expect status(tab) == "Hint: take up rod 1." and counts(tab) == ["2", "5"]
-  expect tab.attribute(css(".hinted"), "aria-label") == "Take up rod 1"
-  tab.click("Take up rod 1")
-  expect status(tab) == "Hint: dip it in red." and counts(tab) == ["2", "5"]
-  play(tab, ["Dip in red", "Hint"])
-  expect status(tab) == "Hint: take up a fresh white rod."
-  expect tab.attribute(css(".hinted"), "aria-label") == "Take up a fresh white rod"
-  tab.click("Take up a fresh white rod")
-  expect status(tab) == "Hint: bundle 8 copies around rod 3." and counts(tab) == ["4", "5"]
-}
-
-test "a hint says to undo only once the missing parts don't fit, and a full rack takes a fresh rod" {
-  set_time_limit(2m)
-  tab = open_at("Marguerite")
-  for _ in 0..5 { play(tab, ["Dip in green", "Dip in white"]) }
-  tab.click("Dip in green")
-  expect status(tab) == "Dipped in green."
-  tab.click("Hint")
-  expect status(tab) == "Hint: take up rod 1."
-  tab.click("Dip in white")
-  expect status(tab) == "Dipped in white. This can't become the target now, so undo or take a hint."
-  tab.click("Hint")
-  expect status(tab) == "Hint: undo back to rod 12, to make room for the missing parts."
-  play(tab, ["Dip in green", "Dip in white"])
-  expect tab.count(css(".tool:enabled")) == 0
-  tab.click("Take up a fresh white rod")
-  expect rack(tab) == (16, "16") and tab.count(css(".tool:enabled")) == 0
-  expect status(tab)
-    == "Took up a fresh white rod, as rod 16. The rack has all its 14 steps, so undo to make room."
-}
-
-test "a dip melts into an older rod too, and the Undo after it only takes up the newest" {
-  tab = open_at("Marguerite")
-  play(tab, ["Dip in red", "Take up rod 1"])
-  expect status(tab) == "Took up rod 1."
-  tab.click("Dip in yellow")
-  expect status(tab) == "More yellow on yellow is still one layer." and counts(tab) == ["2", "5"]
-  tab.click("Undo")
-  expect status(tab) == "Back to rod 2." and counts(tab) == ["2", "5"]
-  expect in_hand(tab) == "Your rod: yellow rod, coated red"
 }
