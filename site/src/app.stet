@@ -28,17 +28,7 @@ view Page() {
     }
   }
 
-  <div
-    class="page"
-    on.keydown={hear(event)}
-    on.mount={
-      presses.listen()
-      canvases.listen()
-    }
-    on.pointerdown={presses.begin(event)}
-    on.pointercancel={presses.cancel()}
-    on.mousedown={presses.judge(event)}
-  >
+  <presses.Frame class="page" on.keydown={hear(event)}>
     <header>
       <h1><img src="/icon.svg" alt="" width="26" height="26"/>"Flowers in the Rod"</h1>
       <tabs.Tabs
@@ -51,7 +41,7 @@ view Page() {
         view label(screen) { {screen.label} }
       </tabs.Tabs>
     </header>
-    <main>
+    <main on.mount={canvases.listen()}>
       <tabs.Panel id="screens">
         match screens.current {
           :bench => <Workbench/>
@@ -60,8 +50,8 @@ view Page() {
         }
       </tabs.Panel>
     </main>
-    // These are drawn here, and not by Stet, so that the handlers above hear a press on Dismiss.
+    // These are drawn here, and not by Stet, so that the rule for double presses covers Dismiss.
     <div class="notices"><Notices/><Notices status/></div>
     <tooltips.Tooltips/>
-  </div>
+  </presses.Frame>
 }

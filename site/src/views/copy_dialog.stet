@@ -1,5 +1,4 @@
 // The dialog where a finished rod is tried in another color. Nothing is saved until it's kept.
-import widgets/dialog
 import ../presses
 import ../rules/glass { Color }
 import ../rules/rack { Rack }
@@ -27,14 +26,7 @@ pub view CopyDialog(name: Str, original: Rack, on.close) {
     on.close()
   }
 
-  <dialog.Dialog
-    class="copier"
-    aria-labelledby="copier-title"
-    on.close={on.close()}
-    on.pointerdown={presses.begin(event)}
-    on.pointercancel={presses.cancel()}
-    on.mousedown={presses.judge(event)}
-  >
+  <presses.Dialog class="copier" aria-labelledby="copier-title" on.close={on.close()}>
     <h2 id="copier-title">"Copy {name}"</h2>
     <div class="preview">
       <Slice
@@ -83,7 +75,7 @@ pub view CopyDialog(name: Str, original: Rack, on.close) {
       <button on.click={on.close()}>"Cancel"</button>
       <button class="primary" disabled={@change is none} on.click={keep()}>"Keep the copy"</button>
     </footer>
-  </dialog.Dialog>
+  </presses.Dialog>
 }
 
 view Pot(color: Color, ...button) {

@@ -31,8 +31,8 @@ pub view Workbench() {
       if workshop.bench.tools().takes_up { <FreshRods/> }
     </div>
     <aside>
-      // The result waits for the glass to cool, so that a double click can't press one of its
-      // buttons.
+      // The result waits for the glass to cool, so that the winning move is seen to its end. With
+      // reduced motion there's no wait, so it's presses.stet that keeps a double click off it.
       if workshop.bench.grade() is some(grade) and not motion.is_hot {
         <Outcome grade={grade}/>
       } else {
@@ -111,9 +111,11 @@ view Target(level: Level) {
 
 view Corrections() {
   <div class="corrections">
+    // Undo keeps its name whether it brings back a cleared rack or steps back a rod. `data-purpose`
+    // tells presses.stet which, so that a double click doesn't do the one and then the other.
     <button
       class.hinted={workshop.bench.hint() is some(:go_back(_))}
-      data-job={if workshop.bench.cleared is none { "step back" } else { "bring back" }}
+      data-purpose={if workshop.bench.cleared is none { "step back" } else { "bring back" }}
       disabled={not workshop.bench.can_undo()}
       on.click={workshop.undo()}
     >
