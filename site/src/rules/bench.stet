@@ -1,13 +1,13 @@
 // One attempt at a level, or free work with every tool.
-import json { Json }
 import ./glass { Color }
 import ./hint { Hint, hint_for }
 import ./level {
   Grade, Level, Tools, all_tools_taking_up, stars_earned, the_target_takes_every_step,
 }
 import ./rack { Move, Pick, Rack, a_rod_has_one_history }
-import ./recipe { Origin, Recipe }
 import ./rod { Count, Rod }
+
+part draft
 
 must only panic explicitly
 
@@ -44,52 +44,6 @@ pub fn Bench.free(core: Color) -> Bench {
   claim result.level is none and result.spent == 0 and result.rack.rods == [:plain(core)]
 
   Bench { level: none, rack: Rack(core), spent: 0 }
-}
-
-// What's saved of an unfinished rack. `core`, `moves` and `held` are its recipe.
-pub data Draft {
-  core: Color,
-  moves: List<Origin>,
-  spent: Int,
-  has_hint: Bool,
-  cleared: Recipe? = none,
-  held: Size? = none,
-}
-
-pub Draft is Json
-
-pub fn Bench.draft(self) -> Draft {
-  cleared = @cleared.map(rack => recipe.of(rack))
-  Recipe { core, moves, held } = recipe.of(@rack)
-  Draft { core, moves, held, spent: @spent, has_hint: @has_hint, cleared }
-}
-
-// Returns none if the draft has been damaged, so that it isn't unfinished work on this level.
-pub fn Bench.resume(level: Level?, draft: Draft) -> Bench? {
-  claim if result is some(bench) { bench.level == level and not bench.is_matched() }
-  claim every left: Bench {
-    if left.level == level and left.draft() == draft and not left.is_matched() {
-      result == some(left)
-    }
-  }
-
-  rack = try Recipe { core: draft.core, moves: draft.moves, held: draft.held }.rack()
-  if draft.spent < rack.steps() + (if draft.has_hint { 1 } else { 0 }) { return none }
-  if not tools_of(level).can_fill(rack) { return none }
-  if level is some(flower)
-      and (rack.core != flower.solution.core or rack.rods.has(flower.target())) {
-    return none
-  }
-
-  var bench = Bench { level, rack, spent: draft.spent, has_hint: draft.has_hint }
-  if draft.cleared is some(written) {
-    cleared = try written.rack()
-    if level is not none or draft.spent > 0 or cleared.steps() == 0 { return none }
-    if not all_tools_taking_up.can_fill(cleared) { return none }
-    bench.cleared = cleared
-  }
-
-  bench
 }
 
 pub fn Bench.tools(self) -> Tools {

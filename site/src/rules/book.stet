@@ -4,8 +4,8 @@ import ./level { Level, Tools, all_tools, all_tools_taking_up }
 import ./recipe { Origin }
 
 // This runs while the page is built, so a level that breaks a rule stops the build.
-fn page(name: Str, note: Str, tools: Tools, core: Color, moves: [Origin]) -> Level {
-  solution = recipe.replay(core, moves) else panic("a level's moves can be made")
+fn page(name: Str, note: Str, tools: Tools, core: Color, origins: [Origin]) -> Level {
+  solution = recipe.replay(core, origins) else panic("a level's moves can be made")
   Level.of(name, note, tools, solution) else panic("a level offers the tools that it needs")
 }
 

@@ -7,6 +7,10 @@ import ./rod { Count, Rod }
 must only panic explicitly
 
 // The first three are moves on the rod just before, and a `branch` is a move on an older one.
+//
+// Those three repeat Move's cases because the saved text has them bare, as in {"dip":"red"}, and a
+// case that held a Move would wrap that in its own name. Only `Origin.of` and `Origin.move`
+// convert.
 pub type Origin =
   | dip(color: Color)
   | pinch(points: Count)
@@ -14,16 +18,43 @@ pub type Origin =
   | branch(source: Size, move: Move)
   | fresh(color: Color)
 
-// `held` is the place of the rod in hand, unless that's the newest.
-pub data Recipe { core: Color, moves: List<Origin>, held: Size? = none }
 pub Origin is Json
-pub Recipe is Json
+
+// The origin of a rod that a move makes from the one just before it.
+fn Origin.of(move: Move) -> Origin {
+  claim result.move() == some(move) and result is not :branch(_, _)
+
+  match move {
+    :dip(color) => :dip(color)
+    :pinch(points) => :pinch(points)
+    :bundle(petals, heart) => :bundle(petals, heart)
+  }
+}
+
+// A fresh rod took no move.
+fn Origin.move(self) -> Move? {
+  match self {
+    :dip(color) => :dip(color)
+    :pinch(points) => :pinch(points)
+    :bundle(petals, heart) => :bundle(petals, heart)
+    :branch(_, move) => move
+    :fresh(_) => none
+  }
+}
+
+// `held` is the place of the rod in hand, unless that's the newest.
+//
+// A Draft and a Cane repeat these fields and don't hold a Recipe, because their saved text has them
+// among their own. `format.Flat` would write that, but it couldn't be proved to read back.
+pub data Recipe { core: Color, origins: List<Origin>, held: Size? = none }
+pub Recipe is Json { origins as "moves" }
 
 pub fn of(rack: Rack) -> Recipe {
   claim result.rack() == some(rack)
 
-  moves = List.filled_by(rack.newest(), step => origin_of(rack, step + 1))
-  Recipe { core: rack.core, moves, held: if rack.held == rack.newest() { none } else { rack.held } }
+  origins = List.filled_by(rack.newest(), step => origin_of(rack, step + 1))
+  held: Size? = if rack.held == rack.newest() { none } else { rack.held }
+  Recipe { core: rack.core, origins, held }
 }
 
 spec fn describe(origins: [Origin], rack: Rack) -> Bool {
@@ -64,17 +95,12 @@ fn origin_of(rack: Rack, place: Size) -> Origin {
   if rod is :plain(color) { return :fresh(color) }
   source = rack.place_of(rod.source() else panic("a worked rod has a source"))
   move = rack.move_for(rod) else panic("its heart is on the rack")
-  if source + 1 < place { return :branch(source, move) }
-  match move {
-    :dip(color) => :dip(color)
-    :pinch(points) => :pinch(points)
-    :bundle(petals, heart) => :bundle(petals, heart)
-  }
+  if source + 1 < place { :branch(source, move) } else { Origin.of(move) }
 }
 
 // Returns none if the recipe has been damaged.
 pub fn Recipe.rack(self) -> Rack? {
-  var rack = try replay(@core, @moves)
+  var rack = try replay(@core, @origins)
   if @held is some(place) {
     if place >= rack.rods.size { return none }
     rack.take_up(:rod(place))
@@ -116,21 +142,13 @@ fn follow(edit rack: Rack, origin: Origin) -> Bool {
 
   claim rack.core == old rack.core and rack.rods.size <= old rack.rods.size + 1
 
-  move: Move = match origin {
-    :dip(color) => :dip(color)
-    :pinch(points) => :pinch(points)
-    :bundle(petals, heart) => :bundle(petals, heart)
-    :branch(source, move) => {
-      if source >= rack.rods.size { return false }
-      rack.take_up(:rod(source))
-      move
-    }
-    :fresh(color) => {
-      rack.take_up(:fresh(color))
-      return true
-    }
+  if origin is :fresh(color) { rack.take_up(:fresh(color)) }
+  if origin is :branch(source, _) {
+    if source >= rack.rods.size { return false }
+    rack.take_up(:rod(source))
   }
 
+  move = origin.move() else return true
   if not rack.can_make(move) { return false }
   rack.make(move)
   true

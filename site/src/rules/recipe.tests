@@ -14,6 +14,6 @@ test "a straight rack is written as it always has been, and a branch says where 
 }
 
 test "a recipe that names a rod that isn't there is refused" {
-  expect Recipe { core: :red, moves: [:dip(:white)], held: 2 }.rack() is none
+  expect Recipe { core: :red, origins: [:dip(:white)], held: 2 }.rack() is none
   expect replay(:red, [:branch(1, :dip(:white))]) is none
 }

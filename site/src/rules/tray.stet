@@ -2,24 +2,35 @@
 import json { Json }
 import ./glass { Color }
 import ./rack { Rack }
-import ./recipe { Origin }
+import ./recipe { Origin, Recipe }
 import ./rod { Rod, is_in }
 
 must only panic explicitly
 
-// A finished rod is saved as its recipe, with no spares. `wants_seat` is false once the player
-// has taken it out of the paperweight.
-pub data Cane { name: Text, core: Color, moves: List<Origin>, wants_seat: Bool = true }
+// A finished rod. `core` and `origins` are its Recipe, spread out for the reason given there. That
+// has no spares, so it needs no `held`. `wants_seat` is false once the player has taken it out of
+// the paperweight.
+pub data Cane { name: Text, core: Color, origins: List<Origin>, wants_seat: Bool = true }
 pub data Tray { canes: List<Cane> = [] }
-pub Cane is Json { wants_seat as "is_set" }
+
+pub Cane is Json {
+  origins as "moves"
+  wants_seat as "is_set"
+}
+
 pub Tray is Json
 
-// This is none if the saved moves have been damaged.
-pub fn Cane.rack(self) -> Rack? { recipe.replay(@core, @moves) }
+fn Cane.of(name: Str, rack: Rack) -> Cane {
+  Recipe { core, origins, .. } = recipe.of(rack.without_spares())
+  Cane { name, core, origins }
+}
+
+// This is none if the saved recipe has been damaged.
+pub fn Cane.rack(self) -> Rack? { recipe.replay(@core, @origins) }
 
 pub fn Cane.rod(self) -> Rod? {
   claim every kept: Rack {
-    if recipe.of(kept) == (recipe.Recipe { core: @core, moves: @moves }) {
+    if recipe.of(kept) == (Recipe { core: @core, origins: @origins }) {
       result == some(kept.in_hand())
     }
   }
@@ -63,7 +74,7 @@ pub fn Tray.keep(edit self, name: Str, rack: Rack) {
 
   // No spare is kept with it.
   claim every added in @canes[old @canes.size..] {
-    recipe.replay(added.core, added.moves) is some(kept)
+    recipe.replay(added.core, added.origins) is some(kept)
       and every rod in kept.rods { is_in(rod, rack.in_hand()) }
   }
 
@@ -73,8 +84,7 @@ pub fn Tray.keep(edit self, name: Str, rack: Rack) {
   }
 
   if @holds(rack) { return }
-  kept = recipe.of(rack.without_spares())
-  @canes.push(Cane { name, core: kept.core, moves: kept.moves })
+  @canes.push(Cane.of(name, rack))
 }
 
 // Copies and rods from the free bench are numbered in the order that they're kept.

@@ -49,11 +49,12 @@ test "a rod is kept without its spares, and only once, in whatever order it was 
   var tray = Tray {}
   tray.keep_own(heart_first)
   tray.keep_own(petal_first)
-  expect tray.canes
-    == [Cane { name: "My flower 1", core: :red, moves: [:pinch(5), :fresh(:white), :bundle(6, 1)] }]
+  expect tray.canes == [
+    Cane { name: "My flower 1", core: :red, origins: [:pinch(5), :fresh(:white), :bundle(6, 1)] },
+  ]
   expect seats.candidates(tray) == [petal_first.in_hand()]
 
   // Another tab's copy of it is found too.
-  other = Cane { name: "Theirs", core: :white, moves: recipe.of(petal_first).moves }
+  other = Cane { name: "Theirs", core: :white, origins: recipe.of(petal_first).origins }
   expect tray.place_of(other) == some(0)
 }

@@ -184,8 +184,8 @@ test "one Escape ends the choice of a rod, wherever the focus is, and leaves a w
 fn full_tray(count: Size = 48) -> Tray {
   var tray = tray_of(["Bullseye"])
   for number in 0..count - 1 {
-    moves = List.filled(1 + number / 72, Origin.pinch(4 + number / 8 % 9))
-    tray.keep("Star {number}", recipe.replay(Color.all[number % 8], moves) else panic("they fit"))
+    origins = List.filled(1 + number / 72, Origin.pinch(4 + number / 8 % 9))
+    tray.keep("Star {number}", recipe.replay(Color.all[number % 8], origins) else panic("they fit"))
   }
 
   tray
@@ -284,7 +284,7 @@ test "a copy that's a flower's target doesn't match it, or touch the work on it"
 }
 
 test "a tray of only damaged rods has nothing to copy" {
-  tab = open_with(Tray { canes: [Cane { name: "Bad", core: :red, moves: [:bundle(6, 3)] }] })
+  tab = open_with(Tray { canes: [Cane { name: "Bad", core: :red, origins: [:bundle(6, 3)] }] })
   expect tab.is_visible("Rearrange") and not tab.is_visible(copy_button)
 }
 

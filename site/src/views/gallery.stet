@@ -137,7 +137,7 @@ view FinishedRods() {
     </legend>
     <div class="tray">
       // A press can move a rod to the end, and its button and the focus go with it.
-      for place, cane in saved.tray.canes key (cane.name, cane.core, cane.moves) {
+      for place, cane in saved.tray.canes key (cane.name, cane.core, cane.origins) {
         rod = cane.rod() else continue
         has_seat = saved.seat_marks[place]
         <button
