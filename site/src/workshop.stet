@@ -21,8 +21,17 @@ pub var cut: Count? = none
 // The place on the rack that the pointer or the focus is on, which the waiting bundle tries on.
 pub var tried_heart: Size? = none
 
-// A sentence about the last thing that the player did.
-pub var remark = ""
+// Something that the player did, which views/commentary.stet puts into words. `is_new` is whether
+// it added a rod to the rack.
+pub type Deed =
+  | made(move: Move, is_new: Bool)
+  | melted_in(color: Color)
+  | took_up(pick: Pick, is_new: Bool)
+  | undid(removed_step: Bool)
+  | kept
+
+// This is cleared whenever the bench changes, so it's always about the bench as it stands.
+pub var last_deed: Deed? = none
 
 // A waiting bundle can always be finished, and only tries on a heart that it could have.
 tested claim if @cut is some(petals) { @bench.can_bundle(petals) }
@@ -49,40 +58,25 @@ fn saved_bench(chosen: Job) -> Bench {
 }
 
 pub fn make(move: Move) {
-  before = @bench
-  if not @bench.make(move) { return }
-  if @bench.is_matched() { saved.record_match(@bench) }
-  save_and_tidy_up(before)
-  has_melted = @bench.rack.held == before.rack.held
-  @remark = remark_on(move, has_melted: has_melted)
-  if not has_melted and @bench.rack.steps() == before.rack.steps() {
-    @remark.add(" That's rod {@bench.rack.held + 1} again.")
+  if not @bench.allows(move) { return }
+  melts = @bench.rack.would_melt(move)
+  rods = @bench.rack.rods.size
+  change_bench(bench => _ = bench.make(move))
+  @last_deed = if melts and move is :dip(color) {
+    :melted_in(color)
+  } else {
+    :made(move, @bench.rack.rods.size > rods)
   }
 
   // A bundle's petals have already spread, while it waited for its heart.
-  motion.heat_up(reshapes: not has_melted and move is not :bundle(_, _))
-}
-
-fn remark_on(move: Move, has_melted: Bool = false) -> Text {
-  match move {
-    :dip(color) if has_melted => "More {color.name} on {color.name} is still one layer."
-    :dip(color) => "Dipped in {color.name}."
-    :pinch(points) => "Pinched to {points} points."
-    :bundle(petals, heart) => "Bundled {petals} copies around rod {heart + 1}."
-  }
+  motion.heat_up(reshapes: not melts and move is not :bundle(_, _))
 }
 
 pub fn take_up(pick: Pick) {
-  before = @bench
-  if not @bench.take_up(pick) { return }
-  save_and_tidy_up(before)
-  number = @bench.rack.held + 1
-  @remark = match pick {
-    :rod(_) => "Took up rod {number}."
-    :fresh(color) if number > before.rack.rods.size =>
-      "Took up a fresh {color.name} rod, as rod {number}."
-    :fresh(color) => "Took up rod {number}, which is plain {color.name}."
-  }
+  if not @bench.can_take_up(pick) { return }
+  rods = @bench.rack.rods.size
+  change_bench(bench => _ = bench.take_up(pick))
+  @last_deed = :took_up(pick, @bench.rack.rods.size > rods)
 }
 
 // Choosing the same size again puts the pieces back.
@@ -107,38 +101,22 @@ pub fn bundle_around(heart: Size) {
 pub fn undo() {
   if @cut is not none { return cancel_cut() }
   if not @bench.can_undo() { return }
-  before = @bench
-  @bench.undo()
-  save_and_tidy_up(before)
-  @remark = "Back to rod {@bench.rack.held + 1}."
-  if @job != :free and @bench.rack.steps() < before.rack.steps() {
-    @remark.add(" The move still counts.")
-  }
+  steps = @bench.rack.steps()
+  change_bench(bench => bench.undo())
+  @last_deed = :undid(@bench.rack.steps() < steps)
 }
 
-pub fn buy_hint() {
-  before = @bench
-  @bench.buy_hint()
-  save_and_tidy_up(before)
-}
+pub fn buy_hint() { change_bench(bench => bench.buy_hint()) }
 
-pub fn start_over() {
-  before = @bench
-  @bench.start_over()
-  save_and_tidy_up(before)
-}
+pub fn start_over() { change_bench(bench => bench.start_over()) }
 
-pub fn choose_core(color: Color) {
-  before = @bench
-  @bench.choose_core(color)
-  save_and_tidy_up(before)
-}
+pub fn choose_core(color: Color) { change_bench(bench => bench.choose_core(color)) }
 
 pub fn keep() {
   if not @can_keep { return }
   saved.keep_own(@bench.rack)
   saved.ask_for_seat(@bench.rack)
-  @remark = "Sliced, and set in your paperweight. There's plenty left to work further."
+  @last_deed = :kept
 }
 
 pub fn see_in_paperweight() {
@@ -146,8 +124,11 @@ pub fn see_in_paperweight() {
   screens.show(:paperweight)
 }
 
-// Every press that may have changed the bench ends with this.
-fn save_and_tidy_up(before: Bench) {
+// Every press at the bench goes through this, so that none can forget to save.
+fn change_bench(change: fn(edit Bench)) {
+  before = @bench
+  change(edit @bench)
+  if @bench.is_matched() and not before.is_matched() { saved.record_match(@bench) }
   saved.shelve(before, @bench)
   tidy_up()
 }
@@ -155,6 +136,6 @@ fn save_and_tidy_up(before: Bench) {
 fn tidy_up() {
   @cut = none
   @tried_heart = none
-  @remark = ""
+  @last_deed = none
   motion.settle()
 }

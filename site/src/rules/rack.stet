@@ -93,6 +93,13 @@ pub spec fn Rack.grew_from(self, earlier: Rack) -> Bool {
 }
 
 // A dip in the color that's already outside melts into that layer, and adds nothing to the rack.
+pub fn Rack.would_melt(self, move: Move) -> Bool {
+  // That's the only move that leaves the rod in hand as it was.
+  claim result == @would_make(move, @in_hand())
+
+  move is :dip(color) and @in_hand().is_wrapped_in(color)
+}
+
 pub fn Rack.make(edit self, move: Move) {
   require @can_make(move)
   claim (old self).would_make(move, @in_hand()) and @grew_from(old self)

@@ -21,6 +21,7 @@ test "a rod of one's own is kept once, and can be worked further" {
   expect tab.is_disabled(keep)
   tab.click("Dip in red")
   tab.double_click(keep)
+  expect status(tab) == "Sliced, and set in your paperweight. There's plenty left to work further."
   expect tab.is_visible(role(:img, "A paperweight of 1 rod"))
   expect tab.is_disabled("It's with your finished rods")
   tab.click("Bundle 5 copies")
