@@ -1,9 +1,7 @@
 // One attempt at a level, or free work with every tool.
 import ./glass { Color }
 import ./hint { Hint, hint_for }
-import ./level {
-  Grade, Level, Tools, all_tools_taking_up, stars_earned, the_target_takes_every_step,
-}
+import ./level { Grade, Level, Tools, all_tools, stars_earned, the_target_takes_every_step }
 import ./rack { Move, Pick, Rack, a_rod_has_one_history }
 import ./rod { Count, Rod }
 
@@ -11,8 +9,11 @@ part draft
 
 must only panic explicitly
 
-// `spent` counts every move, including those that were undone or that changed nothing, and every
-// hint. `cleared` is the rack that Start over took off the free bench, which Undo can bring back.
+// `cleared` is the rack that Start over took off the free bench, which Undo can bring back.
+//
+// `spent` counts every move and every hint, including moves that were undone or that changed
+// nothing. Start over sets it to 0, and so does choosing a core. The Undo that brings back a
+// cleared rack sets it to that rack's steps.
 pub type Bench {
   pub readonly level: Level?,
   pub readonly rack: Rack,
@@ -29,10 +30,10 @@ pub type Bench {
     @rack.in_hand() == level.target()
   }
   claim if @cleared is some(rack) {
-    @level is none and @spent == 0 and rack.steps() > 0 and all_tools_taking_up.can_fill(rack)
+    @level is none and @spent == 0 and rack.steps() > 0 and all_tools.can_fill(rack)
   }
 
-fn tools_of(level: Level?) -> Tools { level?.tools else all_tools_taking_up }
+fn tools_of(level: Level?) -> Tools { level?.tools else all_tools }
 
 pub fn Bench.for_level(level: Level) -> Bench {
   claim result.level == some(level) and result.spent == 0 and result.rack.rods.size == 1
@@ -47,7 +48,7 @@ pub fn Bench.free(core: Color) -> Bench {
 }
 
 pub fn Bench.tools(self) -> Tools {
-  claim if @level is some(level) { result == level.tools } else { result == all_tools_taking_up }
+  claim if @level is some(level) { result == level.tools } else { result == all_tools }
 
   tools_of(@level)
 }
@@ -164,7 +165,8 @@ pub fn Bench.can_undo(self) -> Bool {
   @cleared is not none or (@rack.rods.size > 1 and not @is_matched())
 }
 
-// This brings back the earlier rod, but not the move that was spent.
+// This brings back the cleared rack, if there is one. Otherwise it steps back through the rack, and
+// doesn't give back the move that was spent.
 pub fn Bench.undo(edit self) {
   claim @level == old @level and @cleared is none
   claim if old @cleared is none { @spent == old @spent } else { @spent > old @spent }

@@ -1,6 +1,6 @@
 // The pattern book: every level, in the order that they teach the craft.
 import ./glass { Color }
-import ./level { Level, Tools, all_tools, all_tools_taking_up }
+import ./level { Level, Tools, all_but_taking_up, all_tools }
 import ./recipe { Origin }
 
 // This runs while the page is built, so a level that breaks a rule stops the build.
@@ -112,18 +112,18 @@ pub const levels: List<Level> = [
       :dip(:aqua),
     ],
   ),
-  page("Rose window", "Two bundles, and two hearts to tell apart.", all_tools, :red, [
+  page("Rose window", "Two bundles, and two hearts to tell apart.", all_but_taking_up, :red, [
     :dip(:yellow), :pinch(4), :dip(:blue), :bundle(6, 1), :dip(:white), :dip(:red), :bundle(8, 5),
     :dip(:blue), :dip(:yellow),
   ]),
-  page("Queen Anne's lace", "A flower of flowers of flowers.", all_tools, :violet, [
+  page("Queen Anne's lace", "A flower of flowers of flowers.", all_but_taking_up, :violet, [
     :dip(:white), :bundle(5, 0), :dip(:green), :bundle(6, 1), :dip(:yellow), :dip(:blue),
     :bundle(6, 3), :dip(:white), :pinch(6),
   ]),
   page(
     "Millefiori",
     "A thousand flowers. Take your time, and find the smallest one first.",
-    all_tools,
+    all_but_taking_up,
     :yellow,
     [
       :dip(:red), :dip(:white), :pinch(6), :dip(:blue), :bundle(8, 2), :dip(:aqua), :dip(:white),
@@ -204,14 +204,14 @@ pub const levels: List<Level> = [
       :bundle(8, 4), :dip(:aqua), :pinch(8), :dip(:blue), :dip(:white),
     ],
   ),
-  page("Primrose posy", "Two kinds of blossom, with the same eye.", all_tools_taking_up, :red, [
+  page("Primrose posy", "Two kinds of blossom, with the same eye.", all_tools, :red, [
     :dip(:yellow), :pinch(5), :fresh(:violet), :dip(:pink), :bundle(5, 2), :fresh(:white),
     :bundle(5, 2), :dip(:blue), :dip(:aqua), :bundle(6, 5), :dip(:green), :dip(:yellow),
   ]),
   page(
     "Bouquet",
     "Twelve parts, with room for just two spares. Plan it before you light the furnace.",
-    all_tools_taking_up,
+    all_tools,
     :green,
     [
       :dip(:yellow), :pinch(8), :fresh(:aqua), :dip(:white), :bundle(8, 2), :dip(:violet),

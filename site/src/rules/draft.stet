@@ -46,7 +46,7 @@ pub fn Bench.resume(level: Level?, draft: Draft) -> Bench? {
   if draft.cleared is some(written) {
     cleared = try written.rack()
     if level is not none or draft.spent > 0 or cleared.steps() == 0 { return none }
-    if not all_tools_taking_up.can_fill(cleared) { return none }
+    if not all_tools.can_fill(cleared) { return none }
     bench.cleared = cleared
   }
 

@@ -18,30 +18,30 @@ pub fn Job.fresh_bench(self) -> Bench {
 
 // The first flower that hasn't been matched.
 pub fn first(scores: Scores) -> Job {
-  claim if result is :wild(number) { number == wildflowers_matched(scores) }
+  claim if result is :wild(number) { number == first_unmatched_wildflower(scores) }
 
   :pattern(scores.first_unmatched(book.levels) else return next_wild(scores))
 }
 
 // The book is followed page by page, and the wildflowers come after it.
 pub fn Job.next(self, scores: Scores) -> Job {
-  claim if result is :wild(number) { number == wildflowers_matched(scores) }
+  claim if result is :wild(number) { number == first_unmatched_wildflower(scores) }
   claim if self is :wild(_) { result is :wild(_) }
 
   if self is :pattern(number) and number + 1 < book.levels.size { return :pattern(number + 1) }
   next_wild(scores)
 }
 
-pub fn next_wild(scores: Scores) -> Job { :wild(wildflowers_matched(scores)) }
+pub fn next_wild(scores: Scores) -> Job { :wild(first_unmatched_wildflower(scores)) }
 
-// Wildflowers are offered one at a time, so they're matched in order.
-pub fn wildflowers_matched(scores: Scores) -> Size {
+// The lowest number that has no score. Higher ones may have one.
+pub fn first_unmatched_wildflower(scores: Scores) -> Size {
   claim not scores.best.has(wildflower.name(result))
   claim every earlier in 0..result { scores.best.has(wildflower.name(earlier)) }
 
-  var count: Size = 0
-  while scores.best.has(wildflower.name(count)) { count += 1 }
-  count
+  var number: Size = 0
+  while scores.best.has(wildflower.name(number)) { number += 1 }
+  number
 }
 
 // Every wildflower that has a score, highest number first. A score that couldn't be read leaves a

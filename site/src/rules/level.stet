@@ -14,8 +14,13 @@ pub data Tools {
   takes_up: Bool = false,
 }
 
-pub const all_tools = Tools { pots: Color.all, molds: [4, 5, 6, 8, 12], bundles: [4, 5, 6, 8, 12] }
-pub const all_tools_taking_up = Tools { ..all_tools, takes_up: true }
+pub const all_but_taking_up = Tools {
+  pots: Color.all,
+  molds: [4, 5, 6, 8, 12],
+  bundles: [4, 5, 6, 8, 12],
+}
+
+pub const all_tools = Tools { ..all_but_taking_up, takes_up: true }
 
 pub fn Tools.offer(self, move: Move) -> Bool {
   claim result

@@ -13,22 +13,26 @@ test "a level is refused unless it offers every tool that its target needs" {
 }
 
 test "a target can't have a rod that's its own heart" {
-  expect level_of(all_tools, [:bundle(6, 0)]) is none
-  expect level_of(all_tools, [:dip(:red), :bundle(6, 1)]) is none
-  expect level_of(all_tools, [:dip(:red), :bundle(6, 0)]) is not none
+  expect level_of(all_but_taking_up, [:bundle(6, 0)]) is none
+  expect level_of(all_but_taking_up, [:dip(:red), :bundle(6, 1)]) is none
+  expect level_of(all_but_taking_up, [:dip(:red), :bundle(6, 0)]) is not none
 }
 
-test "a target can't be the plain rod" { expect level_of(all_tools, [:dip(:yellow)]) is none }
+test "a target can't be the plain rod" {
+  expect level_of(all_but_taking_up, [:dip(:yellow)]) is none
+}
 
 test "equaling the count isn't beating it" {
-  level = level_of(all_tools, [:dip(:red), :dip(:red), :pinch(5)]) else panic("it's a level")
+  level =
+    level_of(all_but_taking_up, [:dip(:red), :dip(:red), :pinch(5)]) else panic("it's a level")
   expect level.fewest_moves() == 2 and level.count_to_beat() == 4
   expect [2, 3, 4, 5].map(moves => level.grade(moves).stars) == [3, 2, 1, 1]
 }
 
 test "the count allows one more slip from seven moves up" {
-  levels =
-    [1, 6, 7, 8, 14].filter_map(steps => level_of(all_tools, List.filled(steps, Origin.pinch(5))))
+  levels = [1, 6, 7, 8, 14].filter_map(
+    steps => level_of(all_but_taking_up, List.filled(steps, Origin.pinch(5)))
+  )
   expect levels.map(level => level.count_to_beat()) == [3, 8, 10, 11, 17]
   expect [6, 7, 8, 9].map(moves => levels[1].grade(moves).stars) == [3, 2, 1, 1]
   expect [7, 8, 9, 10].map(moves => levels[2].grade(moves).stars) == [3, 2, 2, 1]

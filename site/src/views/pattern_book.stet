@@ -16,7 +16,7 @@ const wildflowers_a_page = 12
 pub view PatternBook() {
   live matched = book.levels.count(level => saved.scores.grade(level) is not none)
   live stars = book.levels.sum(level => saved.scores.stars(level))
-  live wild = job.wildflowers_matched(saved.scores)
+  live wild = job.first_unmatched_wildflower(saved.scores)
 
   <hgroup>
     <p class="eyebrow">
