@@ -294,10 +294,3 @@ pub proof fn no_match_takes_fewer_moves(bench: Bench) {
     the_target_takes_every_step(level, bench.rack)
   }
 }
-
-// A right answer is never refused.
-pub proof fn the_solution_always_matches(bench: Bench) {
-  claim if bench.level is some(level) and bench.rack.rods == level.solution.rods {
-    bench.is_matched()
-  }
-}

@@ -85,7 +85,6 @@ pub fn Level.fewest_moves(self) -> Size { @solution.steps() }
 
 // Someone who makes one slip can still beat this, and so can someone who makes two in a long level.
 pub fn Level.count_to_beat(self) -> Int {
-  claim result > @fewest_moves()
   claim if @solution.steps() <= 6 { result == @solution.steps() + 2 }
   claim if @solution.steps() >= 7 { result == @solution.steps() + 3 }
 
