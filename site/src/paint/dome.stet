@@ -22,7 +22,7 @@ pub fn Pose.dragged(self, by: Point) -> Pose {
   Pose { spin: (@spin - by.x).floor_mod(tau), tilt: (@tilt - by.y).clamp(0.0, most_tilt) }
 }
 
-// Where a point of the seating's disc is seen, when it's lifted by a share of the cushion's size.
+// Where a point of the layout's disc is seen, when it's lifted by a share of the cushion's size.
 pub fn Pose.project(self, on_disc: Point, lift: F64) -> Point {
   (flat, height) = @on_cushion(on_disc)
   rise = height * cushion_height * (1.0 + lift) - cushion_drop
